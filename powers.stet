@@ -1,0 +1,40 @@
+// A product of powers in its one canonical form. The bases are unit symbols or primes.
+
+pub data Power<Base: Owned> { base: Base, exponent: Int }
+
+// The bases are in ascending order and no exponent is 0, so equal products are `==`.
+pub type Powers<Base: Ordered + Equal + Owned + Copy> { pub readonly list: List<Power<Base>> = [] }
+  claim every power in @list { power.exponent != 0 }
+  claim every j in 0..@list.size {
+    every i in 0..j { @list[i].base < @list[j].base }
+  }
+
+// An exponent doesn't fit in an Int.
+internal data Overflow {}
+
+internal fn Powers.new() -> Powers<Base> { Powers {} }
+
+// Returns 0 for a base that isn't in the product.
+pub fn Powers.exponent_of(self, base: Base) -> Int {
+  @list.first_where(power => power.base == base)?.exponent else 0
+}
+
+// Multiplies the product by `base` to the power `exponent`.
+internal fn Powers.multiply(edit self, base: Base, exponent: Int) fails Overflow {
+  claim fails == ((old self).exponent_of(base).checked_add(exponent) is none)
+  claim if succeeds {
+    @exponent_of(base) == (old self).exponent_of(base) + exponent
+  }
+
+  claim every other: Base {
+    other == base or @exponent_of(other) == (old self).exponent_of(other)
+  }
+
+  at = @list.partition_point(power => power.base < base)
+  if at < @list.size and @list[at].base == base {
+    total = @list[at].exponent.checked_add(exponent) else fail Overflow {}
+    if total == 0 { _ = @list.remove(at) } else { @list[at].exponent = total }
+  } else if exponent != 0 {
+    @list.insert(at, Power { base, exponent })
+  }
+}
