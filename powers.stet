@@ -1,5 +1,7 @@
 // A product of powers in its one canonical form. The bases are unit symbols or primes.
 
+import ./notation { superscript }
+
 pub data Power<Base: Owned> { base: Base, exponent: Int }
 
 // The bases are in ascending order and no exponent is 0, so equal products are `==`.
@@ -37,4 +39,10 @@ internal fn Powers.multiply(edit self, base: Base, exponent: Int) fails Overflow
   } else if exponent != 0 {
     @list.insert(at, Power { base, exponent })
   }
+}
+
+// Writes the product as in `m·s⁻²`, or as `1` if it's empty.
+internal fn Powers.written<Base: Ordered + Equal + Owned + Copy + Shown>(self) -> Text {
+  if @list.is_empty() { return "1" }
+  @list.map(power => "{power.base}{superscript(power.exponent)}").join("·")
 }

@@ -1,0 +1,110 @@
+// The exact number that a product's prefixes come to.
+
+import big
+import ./notation { superscript }
+import ./powers { Overflow, Powers }
+
+// A positive rational number, held as powers of primes. So equal numbers are `==` whatever bases
+// they came from, and a huge exponent takes no more time or memory than a small one.
+pub type Factor { pub readonly primes: Powers<u32> }
+
+pub type Base = u32 where it >= 2
+
+// A factor in lowest terms.
+pub data Fraction { numerator: big.Nat, denominator: big.Nat }
+
+// A factor's numerator or denominator is too long to write out.
+pub data TooLarge { max_bits: Size }
+
+TooLarge is Shown {
+  fn text(self) -> Text { "the factor needs more than max_bits, which is {@max_bits}" }
+}
+
+// A few characters, such as `km⁹⁹⁹⁹⁹⁹⁹⁹⁹⁹`, can stand for a number that would fill the memory.
+const default_max_bits = 65_536
+
+pub fn Factor.one() -> Factor {
+  claim every prime: u32 { result.exponent_of(prime) == 0 }
+
+  Factor { primes: Powers.new() }
+}
+
+// Returns `base` to the power `exponent`.
+pub fn Factor.power(base: Base, exponent: i32) -> Factor {
+  var primes = Powers<u32>.new()
+  for prime in prime_factors(base) {
+    primes.multiply(prime, exponent) catch _ { panic("32 exponents of 32 bits fit in an Int") }
+  }
+
+  Factor { primes }
+}
+
+// Lists each prime as many times as it divides the number.
+fn prime_factors(number: Base) -> List<u32> {
+  var primes = List<u32>(), rest = Int(number)
+  for divisor in 2..=rest.isqrt() {
+    while rest % divisor == 0 {
+      primes.push(u32(divisor))
+      rest /= divisor
+    }
+  }
+
+  if rest > 1 { primes.push(u32(rest)) }
+  primes
+}
+
+pub fn Factor.exponent_of(self, prime: u32) -> Int { @primes.exponent_of(prime) }
+
+// Multiplies this factor by `other` to the power `exponent`. A failure leaves it partly multiplied.
+internal fn Factor.multiply(edit self, other: Factor, exponent: Int) fails Overflow {
+  claim if succeeds {
+    every prime: u32 {
+      @exponent_of(prime) == (old self).exponent_of(prime) + other.exponent_of(prime) * exponent
+    }
+  }
+
+  for power in other.primes.list {
+    @primes.multiply(power.base, power.exponent.checked_mul(exponent) else fail Overflow {})
+  }
+}
+
+// Returns n if the factor is exactly 10ⁿ, as it is whenever all the prefixes are decimal.
+pub fn Factor.power_of_ten(self) -> Int? {
+  twos = @exponent_of(2)
+  is_decimal = @exponent_of(5) == twos and @primes.list.all(power => power.base is 2 | 5)
+  if is_decimal { twos } else { none }
+}
+
+// Fails if the numerator or the denominator would have more than `max_bits` bits.
+pub fn Factor.fraction(self, max_bits: Size = default_max_bits) -> Fraction fails TooLarge {
+  var numerator = big.Nat.from_u64(1), denominator = big.Nat.from_u64(1)
+  for power in @primes.list {
+    // Each multiplication by the prime adds at least one bit.
+    if not (-max_bits <= power.exponent <= max_bits) { fail TooLarge { max_bits } }
+
+    edit side = if power.exponent > 0 { numerator } else { denominator }
+    side = side.mul(big.Nat.from_u64(power.base).pow(power.exponent.abs()))
+    if side.bit_length() > max_bits { fail TooLarge { max_bits } }
+  }
+
+  Fraction { numerator, denominator }
+}
+
+// Returns the nearest float, or none if that would be infinite or 0.
+pub fn Fraction.to_float(self) -> F64? {
+  nearest = try @numerator.to_integer().divide_to_float(@denominator.to_integer())
+  if nearest == 0.0 { none } else { nearest }
+}
+
+// A power of ten is written as in `10⁻³`, and any other factor by its primes, as in `2¹³·5³`.
+pub Factor is Shown {
+  fn text(self) -> Text {
+    if @power_of_ten() is some(n) and n != 0 { "10{superscript(n)}" } else { @primes.written() }
+  }
+}
+
+pub Fraction is Shown {
+  fn text(self) -> Text {
+    if @denominator.to_u64() == 1 { "{@numerator}" } else { "{@numerator}/{@denominator}" }
+  }
+}

@@ -1,0 +1,22 @@
+// The characters that mean something in unit text.
+
+const superscript_digits: [Char; 10] = ['⁰', '¹', '²', '³', '⁴', '⁵', '⁶', '⁷', '⁸', '⁹']
+
+// Writes an exponent as it follows a symbol, so 1 is written as nothing.
+internal fn superscript(exponent: Int) -> Text {
+  if exponent == 1 { return "" }
+
+  var written = ""
+  for c in "{exponent}".chars {
+    written.push_char(if c.to_digit(10) is some(digit) { superscript_digits[digit] } else { '⁻' })
+  }
+
+  written
+}
+
+test superscript {
+  1          => ""
+  0          => "⁰"
+  -1         => "⁻¹"
+  1234567890 => "¹²³⁴⁵⁶⁷⁸⁹⁰"
+}
