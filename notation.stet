@@ -2,6 +2,16 @@
 
 const superscript_digits: [Char; 10] = ['⁰', '¹', '²', '³', '⁴', '⁵', '⁶', '⁷', '⁸', '⁹']
 
+internal fn is_times_sign(c: Char) -> Bool { c is '·' | '⋅' | '∙' | '×' | '*' }
+
+internal fn is_superscript(c: Char) -> Bool { c is '⁻' | '⁺' or superscript_digits.has(c) }
+
+// A symbol is a run of any characters that have no other meaning, so `°C`, `%` and `mmH2O` are all
+// symbols.
+internal fn is_symbol_char(c: Char) -> Bool {
+  not (c.is_space() or is_times_sign(c) or is_superscript(c) or c is '/' | '(' | ')' | '^')
+}
+
 // Writes an exponent as it follows a symbol, so 1 is written as nothing.
 internal fn superscript(exponent: Int) -> Text {
   if exponent == 1 { return "" }

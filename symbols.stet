@@ -1,0 +1,187 @@
+// The caller's units and prefixes, and where a prefix ends and a unit begins.
+
+import ./factor { Base, Factor }
+import ./notation { is_symbol_char }
+
+// A prefix stands for `base` to the power `exponent`.
+pub data Prefix { symbol: Text, exponent: i32, base: Base = 10 }
+
+// The prefixes that a unit accepts.
+pub type Accepts = no_prefix | any_prefix | only(List<Text>)
+
+pub data Unit { symbol: Text, accepts: Accepts = :no_prefix }
+
+// One way to read a symbol. A whole unit has no prefix.
+pub data Reading { prefix: Text?, unit: Text }
+
+pub Reading is Shown {
+  fn text(self) -> Text {
+    if @prefix is some(prefix) { "{prefix}+{@unit}" } else { @unit }
+  }
+}
+
+pub type TableError =
+  | unwritable_symbol(Text)  // It's empty, or unit text would read it as something else.
+  | duplicate_unit(Text)
+  | duplicate_prefix(Text)
+  | unknown_prefix(Text, Text)  // A unit, and a prefix that it accepts but that isn't listed.
+
+TableError is Shown {
+  fn text(self) -> LogLine {
+    match self {
+      :unwritable_symbol(symbol) => "unit text can't have the symbol {symbol}"
+      :duplicate_unit(symbol) => "the unit {symbol} is listed twice"
+      :duplicate_prefix(symbol) => "the prefix {symbol} is listed twice"
+      :unknown_prefix(unit, prefix) => "the unit {unit} accepts {prefix}, which isn't a prefix"
+    }
+  }
+}
+
+pub type SymbolError =
+  | unknown(Text)
+  | ambiguous(Text, List<Reading>)  // It isn't a whole unit, and it splits in all of these ways.
+
+SymbolError is Shown {
+  fn text(self) -> LogLine {
+    match self {
+      :unknown(symbol) => "the symbol {symbol} is neither a unit nor a prefix that a unit accepts"
+      :ambiguous(symbol, readings) => {
+        "the symbol {symbol} could be any of {readings.map(each => "{each}").join(", ")}"
+      }
+    }
+  }
+}
+
+pub type Table { units: Map<Text, Accepts>, prefixes: Map<Text, Factor> }
+
+pub fn Table.new(units: [Unit], prefixes: [Prefix]) -> Table fails TableError {
+  claim if succeeds {
+    every symbol: Text {
+      result.has_unit(symbol) == units.any(unit => unit.symbol == symbol)
+    }
+  }
+
+  claim if succeeds {
+    every unit in units { result.units.get(unit.symbol) == unit.accepts }
+  }
+
+  claim if succeeds {
+    every symbol: Text {
+      result.prefixes.has(symbol) == prefixes.any(each => each.symbol == symbol)
+    }
+  }
+
+  claim if succeeds {
+    every prefix in prefixes {
+      result.prefixes.get(prefix.symbol) == Factor.power(prefix.base, prefix.exponent)
+    }
+  }
+
+  var factors = Map<Text, Factor>()
+  for prefix in prefixes {
+    if not is_writable(prefix.symbol) { fail :unwritable_symbol(prefix.symbol) }
+    if factors.has(prefix.symbol) { fail :duplicate_prefix(prefix.symbol) }
+    factors[prefix.symbol] = Factor.power(prefix.base, prefix.exponent)
+  }
+
+  var accepted = Map<Text, Accepts>()
+  for unit in units {
+    // `1` is the empty product, as in `1/s`.
+    if not is_writable(unit.symbol) or unit.symbol == "1" { fail :unwritable_symbol(unit.symbol) }
+    if accepted.has(unit.symbol) { fail :duplicate_unit(unit.symbol) }
+    if unit.accepts is :only(listed)
+        and listed.first_where(p => not factors.has(p)) is some(stray) {
+      fail :unknown_prefix(unit.symbol, stray)
+    }
+
+    accepted[unit.symbol] = unit.accepts
+  }
+
+  Table { units: accepted, prefixes: factors }
+}
+
+fn is_writable(symbol: Str) -> Bool {
+  not symbol.is_empty() and symbol.char_list().all(is_symbol_char)
+}
+
+pub fn Table.has_unit(self, symbol: Str) -> Bool { @units.has(symbol) }
+
+// Whether the table has this unit and this prefix, and the unit accepts the prefix.
+pub fn Table.accepts(self, unit: Str, prefix: Str) -> Bool {
+  accepts = @units.get(unit) else return false
+  match accepts {
+    :no_prefix => false
+    :any_prefix => @prefixes.has(prefix)
+    :only(listed) => @prefixes.has(prefix) and listed.any(each => each == prefix)
+  }
+}
+
+// Decides what one symbol is. A whole unit beats any prefix reading.
+pub fn Table.resolve(self, symbol: Str) -> Reading fails SymbolError {
+  claim if @has_unit(symbol) {
+    succeeds and result == Reading { prefix: none, unit: symbol }
+  }
+
+  claim if succeeds { @is_reading(symbol, result) }
+
+  // Anything else is read exactly when it has one reading.
+  claim if succeeds and not @has_unit(symbol) {
+    every other: Reading {
+      if @is_reading(symbol, other) { other == result }
+    }
+  }
+
+  claim if fails :unknown(_) {
+    every reading: Reading { not @is_reading(symbol, reading) }
+  }
+
+  claim if fails :ambiguous(_, readings) {
+    readings.size >= 2
+      and readings[0] != readings[1]
+      and every reading: Reading { readings.has(reading) == @is_reading(symbol, reading) }
+  }
+
+  if @has_unit(symbol) { return Reading { prefix: none, unit: symbol } }
+
+  splits = @splits(symbol)
+  if splits.is_empty() { fail :unknown(symbol) }
+  if splits.size > 1 { fail :ambiguous(symbol, splits) }
+  splits[0]
+}
+
+// Returns every way to read a symbol as a prefix on a unit, in the order of the prefixes.
+fn Table.splits(self, symbol: Str) -> List<Reading> {
+  claim every reading: Reading {
+    result.has(reading) == (reading.prefix is not none and @is_reading(symbol, reading))
+  }
+
+  claim every j in 0..result.size {
+    every i in 0..j { result[i] != result[j] }
+  }
+
+  var splits = List<Reading>()
+  for prefix, _ in @prefixes {
+    invariant every split in splits { split.prefix is not none and @is_reading(symbol, split) }
+    invariant every reading: Reading {
+      if reading.prefix is some(tried) and not _rest.has(tried) and @is_reading(symbol, reading) {
+        splits.has(reading)
+      }
+    }
+
+    prove every unit: Text { if symbol == prefix + unit { symbol.strip_prefix(prefix) == unit } }
+    if symbol.strip_prefix(prefix) is some(unit) and @accepts(unit, prefix) {
+      splits.push(Reading { prefix, unit })
+    }
+  }
+
+  splits
+}
+
+// Whether the reading spells the symbol, byte for byte, and the table allows it.
+pub spec fn Table.is_reading(self, symbol: Str, reading: Reading) -> Bool {
+  if reading.prefix is some(prefix) {
+    symbol == prefix + reading.unit and @accepts(reading.unit, prefix)
+  } else {
+    symbol == reading.unit and @has_unit(reading.unit)
+  }
+}
