@@ -20,6 +20,8 @@ pub Reading is Shown {
   }
 }
 
+fn listed(readings: [Reading]) -> Text { readings.map(each => "{each}").join(" or ") }
+
 pub type TableError =
   | unwritable_symbol(Text)  // It's empty, or unit text would read it as something else.
   | duplicate_unit(Text)
@@ -45,9 +47,7 @@ SymbolError is Shown {
   fn text(self) -> LogLine {
     match self {
       :unknown(symbol) => "the symbol {symbol} is neither a unit nor a prefix that a unit accepts"
-      :ambiguous(symbol, readings) => {
-        "the symbol {symbol} could be any of {readings.map(each => "{each}").join(", ")}"
-      }
+      :ambiguous(symbol, readings) => "the symbol {symbol} could be {listed(readings)}"
     }
   }
 }
@@ -89,8 +89,8 @@ pub fn Table.new(units: [Unit], prefixes: [Prefix]) -> Table fails TableError {
     // `1` is the empty product, as in `1/s`.
     if not is_writable(unit.symbol) or unit.symbol == "1" { fail :unwritable_symbol(unit.symbol) }
     if accepted.has(unit.symbol) { fail :duplicate_unit(unit.symbol) }
-    if unit.accepts is :only(listed)
-        and listed.first_where(p => not factors.has(p)) is some(stray) {
+    if unit.accepts is :only(chosen)
+        and chosen.first_where(p => not factors.has(p)) is some(stray) {
       fail :unknown_prefix(unit.symbol, stray)
     }
 
@@ -112,7 +112,7 @@ pub fn Table.accepts(self, unit: Str, prefix: Str) -> Bool {
   match accepts {
     :no_prefix => false
     :any_prefix => @prefixes.has(prefix)
-    :only(listed) => @prefixes.has(prefix) and listed.any(each => each == prefix)
+    :only(chosen) => @prefixes.has(prefix) and chosen.any(each => each == prefix)
   }
 }
 
@@ -149,6 +149,90 @@ pub fn Table.resolve(self, symbol: Str) -> Reading fails SymbolError {
   splits[0]
 }
 
+// A symbol that the table can read in more than one way. If one is a whole unit, it comes first.
+pub data Collision { symbol: Text, readings: List<Reading> }
+
+// Returns the reading that the symbol gets, or none if it's refused.
+pub fn Collision.winner(self) -> Reading? { @readings.first_where(each => each.prefix is none) }
+
+pub Collision is Shown {
+  fn text(self) -> Text {
+    outcome = if @winner() is none { "is refused" } else { "is the whole unit" }
+    "{@symbol} {outcome}: {listed(@readings)}"
+  }
+}
+
+// Lists the symbols that have several readings, in the order of their bytes.
+pub fn Table.collisions(self) -> List<Collision> {
+  claim every collision in result { @is_collision(collision) }
+  claim every symbol: Text {
+    every one: Reading {
+      every other: Reading {
+        if one != other and @is_reading(symbol, one) and @is_reading(symbol, other) {
+          result.any(collision => collision.symbol == symbol)
+        }
+      }
+    }
+  }
+
+  // At most one reading is a whole unit, so a collision is always among the prefixed symbols.
+  var collisions = List<Collision>()
+  for symbol in @prefixed_symbols() {
+    var readings = @splits(symbol)
+    if @has_unit(symbol) { readings.insert(0, Reading { prefix: none, unit: symbol }) }
+    if readings.size > 1 { collisions.push(Collision { symbol, readings }) }
+  }
+
+  collisions.sort_by(collision => collision.symbol[..])
+  collisions
+}
+
+fn Table.prefixed_symbols(self) -> Set<Text> {
+  claim every symbol: Text {
+    every reading: Reading {
+      if reading.prefix is not none and @is_reading(symbol, reading) { result.has(symbol) }
+    }
+  }
+
+  var symbols = Set<Text>()
+  for unit, _ in @units {
+    invariant every symbol: Text {
+      every reading: Reading {
+        if reading.prefix is not none and @is_reading(symbol, reading) {
+          symbols.has(symbol) or _rest.has(reading.unit)
+        }
+      }
+    }
+
+    symbols.add_all(@with_each_prefix(unit))
+  }
+
+  symbols
+}
+
+fn Table.with_each_prefix(self, unit: Str) -> Set<Text> {
+  claim every symbol: Text {
+    every prefix: Text {
+      if @accepts(unit, prefix) and symbol == prefix + unit { result.has(symbol) }
+    }
+  }
+
+  var symbols = Set<Text>()
+  for prefix, _ in @prefixes {
+    invariant every symbol: Text {
+      every other: Text {
+        if @accepts(unit, other) and symbol == other + unit {
+          symbols.has(symbol) or _rest.has(other)
+        }
+      }
+    }
+
+    if @accepts(unit, prefix) { symbols.add(prefix + unit) }
+  }
+
+  symbols
+}
+
 // Returns every way to read a symbol as a prefix on a unit, in the order of the prefixes.
 fn Table.splits(self, symbol: Str) -> List<Reading> {
   claim every reading: Reading {
@@ -168,7 +252,10 @@ fn Table.splits(self, symbol: Str) -> List<Reading> {
       }
     }
 
-    prove every unit: Text { if symbol == prefix + unit { symbol.strip_prefix(prefix) == unit } }
+    prove every unit: Text {
+      if symbol == prefix + unit { symbol.strip_prefix(prefix) == unit }
+    }
+
     if symbol.strip_prefix(prefix) is some(unit) and @accepts(unit, prefix) {
       splits.push(Reading { prefix, unit })
     }
@@ -184,4 +271,13 @@ pub spec fn Table.is_reading(self, symbol: Str, reading: Reading) -> Bool {
   } else {
     symbol == reading.unit and @has_unit(reading.unit)
   }
+}
+
+// Whether the collision lists just the symbol's readings, and there are several.
+pub spec fn Table.is_collision(self, collision: Collision) -> Bool {
+  collision.readings.size >= 2
+    and collision.readings[0] != collision.readings[1]
+    and every reading: Reading {
+      collision.readings.has(reading) == @is_reading(collision.symbol, reading)
+    }
 }
