@@ -8,7 +8,7 @@ import ./powers { Overflow, Powers }
 // they came from, and a huge exponent takes no more time or memory than a small one.
 pub type Factor { pub readonly primes: Powers<u32> }
 
-pub type Base = u32 where it >= 2
+pub type PrefixBase = u32 where it >= 2
 
 // A factor in lowest terms.
 pub data Fraction { numerator: big.Nat, denominator: big.Nat }
@@ -30,7 +30,7 @@ pub fn Factor.one() -> Factor {
 }
 
 // Returns `base` to the power `exponent`.
-pub fn Factor.power(base: Base, exponent: i32) -> Factor {
+pub fn Factor.power(base: PrefixBase, exponent: i32) -> Factor {
   var primes = Powers<u32>.new()
   for prime in prime_factors(base) {
     primes.multiply(prime, exponent) catch _ { panic("32 exponents of 32 bits fit in an Int") }
@@ -40,7 +40,7 @@ pub fn Factor.power(base: Base, exponent: i32) -> Factor {
 }
 
 // Lists each prime as many times as it divides the number.
-fn prime_factors(number: Base) -> List<u32> {
+fn prime_factors(number: PrefixBase) -> List<u32> {
   var primes = List<u32>(), rest = Int(number)
   for divisor in 2..=rest.isqrt() {
     while rest % divisor == 0 {

@@ -38,7 +38,7 @@ test "a fraction is in lowest terms" {
   expect "{times(Factor.power(2, 10), Factor.power(10, 3), -1).fraction()}" == "128/125"
 }
 
-test "a quotient of powers agrees with big integers" (a: Base, m: u8, b: Base, n: u8) {
+test "a quotient of powers agrees with big integers" (a: PrefixBase, m: u8, b: PrefixBase, n: u8) {
   fraction = times(Factor.power(a, m), Factor.power(b, 1), -Int(n)).fraction()
   top = big.Nat.from_u64(a).pow(m)
   bottom = big.Nat.from_u64(b).pow(n)

@@ -4,7 +4,9 @@ const superscript_digits: [Char; 10] = ['⁰', '¹', '²', '³', '⁴', '⁵', '
 
 internal fn is_times_sign(c: Char) -> Bool { c is '·' | '⋅' | '∙' | '×' | '*' }
 
-internal fn is_superscript(c: Char) -> Bool { c is '⁻' | '⁺' or superscript_digits.has(c) }
+internal fn superscript_digit(c: Char) -> Int? { superscript_digits.find(c) }
+
+internal fn is_superscript(c: Char) -> Bool { c is '⁻' | '⁺' or superscript_digit(c) is not none }
 
 // A symbol is a run of any characters that have no other meaning, so `°C`, `%` and `mmH2O` are all
 // symbols.

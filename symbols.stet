@@ -1,10 +1,10 @@
 // The caller's units and prefixes, and where a prefix ends and a unit begins.
 
-import ./factor { Base, Factor }
+import ./factor { PrefixBase, Factor }
 import ./notation { is_symbol_char }
 
 // A prefix stands for `base` to the power `exponent`.
-pub data Prefix { symbol: Text, exponent: i32, base: Base = 10 }
+pub data Prefix { symbol: Text, exponent: i32, base: PrefixBase = 10 }
 
 // The prefixes that a unit accepts.
 pub type Accepts = no_prefix | any_prefix | only(List<Text>)
@@ -114,6 +114,12 @@ pub fn Table.accepts(self, unit: Str, prefix: Str) -> Bool {
     :any_prefix => @prefixes.has(prefix)
     :only(chosen) => @prefixes.has(prefix) and chosen.any(each => each == prefix)
   }
+}
+
+// Returns what a reading's prefix stands for, which is 1 if it has none.
+internal fn Table.factor_of(self, reading: Reading) -> Factor {
+  prefix = reading.prefix else return Factor.one()
+  @prefixes.get(prefix) else panic("a reading only has a prefix from its own table")
 }
 
 // Decides what one symbol is. A whole unit beats any prefix reading.

@@ -1,0 +1,49 @@
+import ./sample { sample_table }
+
+fn terms_of(text: Str) -> Text {
+  terms(sample_table(), text).map(term => "{term.reading}:{term.exponent}").join(" ")
+}
+
+test terms_of {
+  "kg"                 => "k+g:1"
+  "kW h"               => "k+W:1 h:1"
+  "ms m s"             => "m+s:1 m:1 s:1"
+  " kg · m\u{a0}s⁻² "  => "k+g:1 m:1 s:-2"
+  "m⋅m∙m×m*m"          => "m:1 m:1 m:1 m:1 m:1"
+  "m²K⁻¹s"             => "m:2 K:-1 s:1"
+  "m¹²³⁴⁵⁶⁷⁸⁹⁰ s⁺²"    => "m:1234567890 s:2"
+  "m^2 s^-1 g^+3 K^−4" => "m:2 s:-1 g:3 K:-4"
+  "m⁰ s⁻⁰¹"            => "m:0 s:-1"
+  "1"                  => ""
+  "% °C mmH2O"         => "%:1 °C:1 mmH2O:1"
+}
+
+fn refusal(text: Str) -> Text {
+  _ = terms(sample_table(), text) catch e { return "{e}" }
+  "accepted"
+}
+
+test refusal {
+  ""                       => "at byte 0: expected a unit"
+  "m·"                     => "at byte 3: expected a unit"
+  "m**2"                   => "at byte 2: expected a unit"
+  "m ²"                    => "at byte 2: expected a unit"
+  "m²^3"                   => "at byte 3: expected a space, · or /"
+  "m²1"                    => "at byte 3: expected a space, · or /"
+  "s²⁻"                    => "at byte 3: expected a space, · or /"
+  "s⁻"                     => "at byte 4: expected the digits of an exponent"
+  "s⁻1"                    => "at byte 4: expected the digits of an exponent"
+  "s^²"                    => "at byte 2: expected the digits of an exponent"
+  "s^+-1"                  => "at byte 3: expected the digits of an exponent"
+  "m^9223372036854775807"  => "accepted"
+  "m^-9223372036854775808" => "accepted"
+  "m^9223372036854775808"  => "at byte 2: an exponent doesn't fit in 64 bits"
+  "g dam"                  => `at byte 2: the symbol dam could be "da+m or d+am"`
+  "m Kg"                   => "at byte 2: the symbol Kg is neither a unit nor a prefix that a unit accepts"
+}
+
+test "what only looks like a product or an exponent is an unknown symbol" {
+  (text, at, symbol) =
+    each(("kWh", 0, "kWh"), ("m2", 0, "m2"), ("m^1.5", 3, ".5"), ("10 m", 0, "10"))
+  expect terms_of(text) fails ParseError { at, problem: :symbol(:unknown(symbol)) }
+}
