@@ -99,7 +99,7 @@ pub fn Fraction.to_float(self) -> F64? {
 // A power of ten is written as in `10⁻³`, and any other factor by its primes, as in `2¹³·5³`.
 pub Factor is Shown {
   fn text(self) -> Text {
-    if @power_of_ten() is some(n) and n != 0 { "10{superscript(n)}" } else { @primes.written() }
+    if @power_of_ten() is some(n) and n != 0 { "10{superscript(n)}" } else { "{@primes}" }
   }
 }
 

@@ -41,8 +41,10 @@ internal fn Powers.multiply(edit self, base: Base, exponent: Int) fails Overflow
   }
 }
 
-// Writes the product as in `m·s⁻²`, or as `1` if it's empty.
-internal fn Powers.written<Base: Ordered + Equal + Owned + Copy + Shown>(self) -> Text {
-  if @list.is_empty() { return "1" }
-  @list.map(power => "{power.base}{superscript(power.exponent)}").join("·")
+// It's written as in `m·s⁻²`, or as `1` if it's empty.
+pub Powers<Base: Ordered + Equal + Owned + Copy + Shown> is Shown {
+  fn text(self) -> Text {
+    if @list.is_empty() { return "1" }
+    @list.map(power => "{power.base}{superscript(power.exponent)}").join("·")
+  }
 }

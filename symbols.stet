@@ -118,6 +118,8 @@ pub fn Table.accepts(self, unit: Str, prefix: Str) -> Bool {
 
 // Returns what a reading's prefix stands for, which is 1 if it has none.
 internal fn Table.factor_of(self, reading: Reading) -> Factor {
+  claim every prime: u32 { result.exponent_of(prime) == @prime_exponent(reading, prime) }
+
   prefix = reading.prefix else return Factor.one()
   @prefixes.get(prefix) else panic("a reading only has a prefix from its own table")
 }
@@ -286,4 +288,10 @@ pub spec fn Table.is_collision(self, collision: Collision) -> Bool {
     and every reading: Reading {
       collision.readings.has(reading) == @is_reading(collision.symbol, reading)
     }
+}
+
+// The exponent of a prime in what a reading's prefix stands for.
+pub spec fn Table.prime_exponent(self, reading: Reading, prime: u32) -> Int {
+  prefix = reading.prefix else return 0
+  @prefixes.get(prefix)?.exponent_of(prime) else 0
 }

@@ -26,6 +26,56 @@ pub type ParseError = problem.ParseError
 pub type Problem = problem.Problem
 pub type TooLarge = factor.TooLarge
 
+// What a text comes to: `factor` times the powers of whole units. Texts that mean the same product
+// give values that are `==`.
+pub data Product { factor: Factor, units: Powers<Text> }
+
+// It's written as in `10³ g·m·s⁻²`, and a factor of 1 is left out.
+pub Product is Shown {
+  fn text(self) -> Text {
+    if @factor == Factor.one() { return "{@units}" }
+    if @units.list.is_empty() { "{@factor}" } else { "{@factor} {@units}" }
+  }
+}
+
+pub fn parse(table: Table, text: Str) -> Product fails ParseError {
+  claim if succeeds {
+    terms(table, text) returns found and is_product_of(table, found, result)
+  }
+
+  product_of(table, terms(table, text))
+}
+
+fn product_of(table: Table, found: [Term]) -> Product fails ParseError {
+  claim if succeeds { is_product_of(table, found, result) }
+
+  var product = Product { factor: Factor.one(), units: Powers.new() }
+  for index, term in found {
+    invariant is_product_of(table, found[..index], product)
+
+    {
+      product.units.multiply(term.reading.unit, term.exponent)
+      product.factor.multiply(table.factor_of(term.reading), term.exponent)
+    } catch _ {
+      fail ParseError { at: term.at, problem: :exponent_too_large }
+    }
+  }
+
+  product
+}
+
+// Each unit's exponents are added up, and each prefix is raised to the exponent of its unit.
+pub spec fn is_product_of(table: Table, found: [Term], product: Product) -> Bool {
+  (every unit: Text {
+    product.units.exponent_of(unit)
+      == found.sum(term => if term.reading.unit == unit { term.exponent } else { 0 })
+  })
+    and every prime: u32 {
+      product.factor.exponent_of(prime)
+        == found.sum(term => table.prime_exponent(term.reading, prime) * term.exponent)
+    }
+}
+
 // One symbol of a text, which starts at byte `at`.
 pub data Term { at: Size, symbol: Text, reading: Reading, exponent: Int }
 

@@ -47,3 +47,31 @@ test "what only looks like a product or an exponent is an unknown symbol" {
     each(("kWh", 0, "kWh"), ("m2", 0, "m2"), ("m^1.5", 3, ".5"), ("10 m", 0, "10"))
   expect terms_of(text) fails ParseError { at, problem: :symbol(:unknown(symbol)) }
 }
+
+fn parsed(text: Str) -> Text { "{parse(sample_table(), text)}" }
+
+test parsed {
+  "m"          => "m"
+  "kW h"       => "10³ W·h"
+  "s⁻² m kg"   => "10³ g·m·s⁻²"
+  "m cm mm"    => "10⁻⁵ m³"
+  "km ms"      => "m·s"
+  "ms⁻¹"       => "10³ s⁻¹"
+  "m s⁻¹"      => "m·s⁻¹"
+  "mg kg⁻¹"    => "10⁻⁶"
+  "km⁰"        => "1"
+  "KiB kB⁻¹ s" => "2⁷·5⁻³ s"
+  "min²"       => "min²"
+}
+
+test "a square kilometer has a factor of exactly one million" {
+  area = parse(sample_table(), "km²")
+  expect area.units.list == [Power<Text> { base: "m", exponent: 2 }]
+  expect area.factor.power_of_ten() == 6 and "{area.factor.fraction()}" == "1000000"
+}
+
+test "a huge exponent is exact, until it doesn't fit" {
+  expect parsed("km^3000000000000000000") == "10⁹⁰⁰⁰⁰⁰⁰⁰⁰⁰⁰⁰⁰⁰⁰⁰⁰⁰⁰ m³⁰⁰⁰⁰⁰⁰⁰⁰⁰⁰⁰⁰⁰⁰⁰⁰⁰⁰"
+  expect parsed("km^4000000000000000000") fails ParseError { at: 0, problem: :exponent_too_large }
+  expect parsed("m m^9223372036854775807") fails ParseError { at: 2, problem: :exponent_too_large }
+}
