@@ -9,6 +9,7 @@ pub type Problem =
   | expected_unit
   | expected_operator
   | expected_digits
+  | unmatched_parenthesis
   | symbol(SymbolError)
   | exponent_too_large
 
@@ -22,6 +23,7 @@ Problem is Shown {
       :expected_unit => "expected a unit"
       :expected_operator => "expected a space, · or /"
       :expected_digits => "expected the digits of an exponent"
+      :unmatched_parenthesis => "this parenthesis has no partner"
       :symbol(error) => "{error}"
       :exponent_too_large => "an exponent doesn't fit in 64 bits"
     }

@@ -76,7 +76,8 @@ pub spec fn is_product_of(table: Table, found: [Term], product: Product) -> Bool
     }
 }
 
-// One symbol of a text, which starts at byte `at`.
+// One symbol of a text, which starts at byte `at`. Its exponent takes in those of the parentheses
+// around it.
 pub data Term { at: Size, symbol: Text, reading: Reading, exponent: Int }
 
 // Returns a text's symbols in the order that they're written, with none merged or canceled.
@@ -85,12 +86,15 @@ pub fn terms(table: Table, text: Str) -> List<Term> fails ParseError {
     every term in result { table.resolve(term.symbol) == term.reading }
   }
 
+  operands = syntax.read_operands(text)
+  exponents = syntax.full_exponents(operands)
+
   var found = List<Term>()
-  for operand in syntax.read_operands(text) {
-    if operand.symbol == "1" { continue }
+  for index, operand in operands {
+    symbol = operand.symbol else continue
     at = operand.start
-    reading = table.resolve(operand.symbol) catch e { fail ParseError { at, problem: :symbol(e) } }
-    found.push(Term { at, symbol: operand.symbol, reading, exponent: operand.exponent })
+    reading = table.resolve(symbol) catch e { fail ParseError { at, problem: :symbol(e) } }
+    found.push(Term { at, symbol, reading, exponent: exponents[index] })
   }
 
   found

@@ -75,3 +75,32 @@ test "a huge exponent is exact, until it doesn't fit" {
   expect parsed("km^4000000000000000000") fails ParseError { at: 0, problem: :exponent_too_large }
   expect parsed("m m^9223372036854775807") fails ParseError { at: 2, problem: :exponent_too_large }
 }
+
+test "an exponent on parentheses applies to everything inside" {
+  expect terms_of("(km s⁻¹)² g") == "k+m:2 s:-2 g:1"
+  expect terms_of("( (m²)³ (s)⁻¹ )^-2K") == "m:-12 s:2 K:1"
+  expect parsed("(km)²") == "10⁶ m²" and parsed("((km))⁰ (1)") == "1"
+}
+
+test "parentheses have to match, and to hold something" {
+  expect refusal("m (s (g)") == "at byte 2: this parenthesis has no partner"
+  expect refusal("(m s))") == "at byte 5: this parenthesis has no partner"
+  expect refusal("m ()") == "at byte 3: expected a unit"
+}
+
+test "a parenthesis that touches its neighbor isn't a multiplication" {
+  (text, at) = each(("Pa(g)", 2), ("(m)L", 3), ("(m)(s)", 3), ("m³(s)", 3))
+  expect parsed(text) fails ParseError { at, problem: :expected_operator }
+}
+
+test "exponents that multiply past 64 bits are refused" {
+  expect parsed("(m^4294967296)^4294967296") fails ParseError {
+    at: 1,
+    problem: :exponent_too_large,
+  }
+}
+
+test "parentheses can nest to any depth" {
+  depth = 100_001
+  expect parsed("{"(".repeat(depth)}km{")⁻¹".repeat(depth)}") == "10⁻³ m⁻¹"
+}
