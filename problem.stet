@@ -11,7 +11,14 @@ pub type Problem =
   | expected_digits
   | unmatched_parenthesis
   | symbol(SymbolError)
+  | ambiguous_division(DivisionReadings)
   | exponent_too_large
+
+// The whole text, with parentheses added to settle how far each slash reaches.
+pub data DivisionReadings {
+  narrow: Text,  // A slash divides by just the next operand, as in `(a/b) c`.
+  wide: Text,    // A slash divides by all that follows it, as in `a/(b c)`.
+}
 
 ParseError is Shown {
   fn text(self) -> LogLine { "at byte {@at}: {@problem}" }
@@ -25,6 +32,7 @@ Problem is Shown {
       :expected_digits => "expected the digits of an exponent"
       :unmatched_parenthesis => "this parenthesis has no partner"
       :symbol(error) => "{error}"
+      :ambiguous_division(readings) => "this could mean {readings.narrow} or {readings.wide}"
       :exponent_too_large => "an exponent doesn't fit in 64 bits"
     }
   }

@@ -2,6 +2,7 @@
 
 pub module
 
+import ./division
 import ./factor
 import ./powers
 import ./problem
@@ -24,6 +25,7 @@ pub type TableError = symbols.TableError
 pub type SymbolError = symbols.SymbolError
 pub type ParseError = problem.ParseError
 pub type Problem = problem.Problem
+pub type DivisionReadings = problem.DivisionReadings
 pub type TooLarge = factor.TooLarge
 
 // What a text comes to: `factor` times the powers of whole units. Texts that mean the same product
@@ -77,7 +79,7 @@ pub spec fn is_product_of(table: Table, found: [Term], product: Product) -> Bool
 }
 
 // One symbol of a text, which starts at byte `at`. Its exponent takes in those of the parentheses
-// around it.
+// around it, and is negated in a divisor.
 pub data Term { at: Size, symbol: Text, reading: Reading, exponent: Int }
 
 // Returns a text's symbols in the order that they're written, with none merged or canceled.
@@ -97,5 +99,7 @@ pub fn terms(table: Table, text: Str) -> List<Term> fails ParseError {
     found.push(Term { at, symbol, reading, exponent: exponents[index] })
   }
 
+  // This comes last, so that the readings that it offers have no other fault.
+  division.check_unambiguous(text, operands)
   found
 }

@@ -104,3 +104,43 @@ test "parentheses can nest to any depth" {
   depth = 100_001
   expect parsed("{"(".repeat(depth)}km{")⁻¹".repeat(depth)}") == "10⁻³ m⁻¹"
 }
+
+test parsed {
+  "kg·m/s²"     => "10³ g·m·s⁻²"
+  "mL/min"      => "10⁻³ L·min⁻¹"
+  "J/(mol K)"   => "J·K⁻¹·mol⁻¹"
+  "1 / ms"      => "10³ s⁻¹"
+  "g/cm³"       => "10⁶ g·m⁻³"
+  "m/s⁻¹"       => "m·s"
+  "W/(m²K)"     => "K⁻¹·W·m⁻²"
+  "(km/h)² s"   => "10⁶ h⁻²·m²·s"
+  "(mg/kg)/min" => "10⁻⁶ min⁻¹"
+  "J/(g/(m s))" => "J·g⁻¹·m·s"
+}
+
+test "a slash needs an operand on each side" {
+  (text, at) = each(("/s", 0), ("m/", 2), ("m//s", 2), ("m/·s", 2), ("(m/)", 3))
+  expect parsed(text) fails ParseError { at, problem: :expected_unit }
+}
+
+test "a divisor with something after it is refused with both readings" {
+  (text, at, narrow, wide) = each(
+    ("J/mol K", 2, "(J/mol) K", "J/(mol K)"),
+    ("J / mol·K ", 4, "(J / mol)·K ", "J / (mol·K) "),
+    ("mg/kg/h", 3, "(mg/kg)/h", "mg/(kg/h)"),
+    ("W/m²K", 2, "(W/m²) K", "W/(m²K)"),
+    ("g m/s K J", 4, "(g m/s) K J", "g m/(s K J)"),
+    ("g/(m s)² K", 2, "(g/(m s)²) K", "g/((m s)² K)"),
+    ("g/m s/K J", 2, "((g/m) s/K) J", "g/(m s/(K J))"),
+    ("h (g/m s)²/(K/J L)", 5, "h ((g/m) s)²/((K/J) L)", "h (g/(m s))²/(K/(J L))"),
+  )
+
+  problem = Problem.ambiguous_division(DivisionReadings { narrow, wide })
+  expect parsed(text) fails ParseError { at, problem }
+  expect parsed(narrow) != parsed(wide)
+}
+
+test "the message for an unclear slash has both readings" {
+  expect refusal("J/mol K") == `at byte 2: this could mean "(J/mol) K" or "J/(mol K)"`
+  expect parsed("J/mol k") fails ParseError { at: 6, problem: :symbol(:unknown("k")) }
+}

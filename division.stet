@@ -1,0 +1,58 @@
+// Refuses a slash whose reach isn't clear, as in `a/b c` and `a/b/c`.
+
+import ./notation { is_symbol_char }
+import ./problem { DivisionReadings, ParseError }
+import ./scanner { Scanner }
+import ./syntax { Operand }
+
+// From the start of a group's first operand to the end of its last.
+data Span { start: Size, end: Size }
+
+data Insertion { at: Size, text: Str }
+
+// Fails at the first divisor that isn't the last operand of its group.
+internal fn check_unambiguous(text: Str, operands: [Operand]) fails ParseError {
+  spans = group_spans(operands)
+  unclear =
+    operands.filter(operand => operand.is_divisor and operand.end < spans[operand.group].end)
+  first = unclear.first() else return
+
+  var narrow = List<Insertion>(), wide = List<Insertion>()
+  for divisor in unclear {
+    span = spans[divisor.group]
+    narrow.push(Insertion { at: span.start, text: "(" })
+    narrow.push(Insertion { at: divisor.end, text: closing_before(text[divisor.end..]) })
+    wide.push(Insertion { at: divisor.start, text: "(" })
+    wide.push(Insertion { at: span.end, text: ")" })
+  }
+
+  readings = DivisionReadings { narrow: inserted(text, narrow), wide: inserted(text, wide) }
+  fail ParseError { at: first.start, problem: :ambiguous_division(readings) }
+}
+
+fn group_spans(operands: [Operand]) -> Map<Size?, Span> {
+  var spans = Map<Size?, Span>()
+  for operand in operands {
+    edit span = spans.get_or_insert(operand.group, Span { start: operand.start, end: operand.end })
+    span.end = operand.end
+  }
+
+  spans
+}
+
+// A symbol may touch an exponent, as in `W/m²K`, but it can't touch a parenthesis.
+fn closing_before(rest: Str) -> Str {
+  if Scanner.new(rest).peek() is some(next) and is_symbol_char(next) { ") " } else { ")" }
+}
+
+fn inserted(text: Str, insertions: [Insertion]) -> Text {
+  var written = "", done: Size = 0
+  for insertion in insertions.sorted_by(each => each.at) {
+    written.add(text[done..insertion.at])
+    written.add(insertion.text)
+    done = insertion.at
+  }
+
+  written.add(text[done..])
+  written
+}
