@@ -21,7 +21,11 @@ internal fn check_unambiguous(text: Str, operands: [Operand]) fails ParseError {
   for divisor in unclear {
     span = spans[divisor.group]
     narrow.push(Insertion { at: span.start, text: "(" })
-    narrow.push(Insertion { at: divisor.end, text: closing_before(text[divisor.end..]) })
+    narrow.push(Insertion {
+      at: divisor.end,
+      text: closing_before(between(text, divisor.end, text.size)),
+    })
+
     wide.push(Insertion { at: divisor.start, text: "(" })
     wide.push(Insertion { at: span.end, text: ")" })
   }
@@ -31,6 +35,8 @@ internal fn check_unambiguous(text: Str, operands: [Operand]) fails ParseError {
 }
 
 fn group_spans(operands: [Operand]) -> Map<Size?, Span> {
+  claim every operand in operands { result.has(operand.group) }
+
   var spans = Map<Size?, Span>()
   for operand in operands {
     edit span = spans.get_or_insert(operand.group, Span { start: operand.start, end: operand.end })
@@ -48,11 +54,15 @@ fn closing_before(rest: Str) -> Str {
 fn inserted(text: Str, insertions: [Insertion]) -> Text {
   var written = "", done: Size = 0
   for insertion in insertions.sorted_by(each => each.at) {
-    written.add(text[done..insertion.at])
+    written.add(between(text, done, insertion.at))
     written.add(insertion.text)
     done = insertion.at
   }
 
-  written.add(text[done..])
+  written.add(between(text, done, text.size))
   written
+}
+
+fn between(text: Str, start: Size, end: Size) -> Str {
+  text.slice(start, end) else panic("operands start and end between the characters of their text")
 }

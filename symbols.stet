@@ -77,6 +77,8 @@ pub fn Table.new(units: [Unit], prefixes: [Prefix]) -> Table fails TableError {
     }
   }
 
+  claim terminates
+
   var factors = Map<Text, Factor>()
   for prefix in prefixes {
     if not is_writable(prefix.symbol) { fail :unwritable_symbol(prefix.symbol) }
@@ -182,6 +184,8 @@ pub fn Table.collisions(self) -> List<Collision> {
       }
     }
   }
+
+  claim terminates
 
   // At most one reading is a whole unit, so a collision is always among the prefixed symbols.
   var collisions = List<Collision>()

@@ -18,11 +18,22 @@ internal data Operand {
   exponent: Int? = none,
 }
 
+internal spec fn groups_come_first(operands: [Operand]) -> Bool {
+  every index, operand in operands {
+    if operand.group is some(group) { group < index }
+  }
+}
+
 // Lists the operands in the order that they start.
 internal fn read_operands(text: Str) -> List<Operand> fails ParseError {
+  claim if succeeds { groups_come_first(result) }
+
   var input = Scanner.new(text), operands = List<Operand>(), is_divisor = false
   var group: Size? = none  // The innermost one that's still open.
   loop {
+    invariant groups_come_first(operands)
+    invariant if group is some(open) { open < operands.size }
+
     input.skip_spaces()
     start = input.position()
     opens_group = input.eat(c => c == '(')
@@ -37,6 +48,9 @@ internal fn read_operands(text: Str) -> List<Operand> fails ParseError {
 
     read_ending(edit input, edit operands[latest])
     while input.peek() == ')' {
+      invariant groups_come_first(operands) and latest < operands.size
+      invariant if group is some(open) { open < operands.size }
+
       latest = group else fail input.error(:unmatched_parenthesis)
       _ = input.eat(c => c == ')')
       group = operands[latest].group
@@ -81,6 +95,7 @@ fn read_times(edit input: Scanner, previous: Operand) fails ParseError {
 // Returns each operand's own exponent times those of the groups around it. A slash negates
 // just the operand after it.
 internal fn full_exponents(operands: [Operand]) -> List<Int> fails ParseError {
+  proved require groups_come_first(operands)
   claim if succeeds { result.size == operands.size }
 
   var exponents = List<Int>()
