@@ -144,3 +144,14 @@ test "the message for an unclear slash has both readings" {
   expect refusal("J/mol K") == `at byte 2: this could mean "(J/mol) K" or "J/(mol K)"`
   expect parsed("J/mol k") fails ParseError { at: 6, problem: :symbol(:unknown("k")) }
 }
+
+test "one product is one value, however it's written" {
+  text = each("m·kg·s⁻²", "km g/s^2", "(kg/s) (m/s)", "1/(s²/(kg m))", "kg m K/(K s s)", "g mm/ms²")
+  expect parse(sample_table(), text) == parse(sample_table(), "kg·m/s²")
+}
+
+test "a product's units read back as themselves" {
+  product = parse(sample_table(), each("mL/min", "kPa/(µin °C)¹²", "mg/kg", "m in"))
+  again = parse(sample_table(), "{product.units}")
+  expect again == Product { factor: Factor.one(), units: product.units }
+}
