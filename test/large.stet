@@ -1,0 +1,70 @@
+// Runs far larger texts and tables than an importer should meet, so that a step which takes
+// quadratic time, or a recursion, would show.
+
+import unitsym { ParseError, Prefix, Table, Unit }
+
+const repeats = 300_000
+const unit_count = 10_000
+
+data Wrong { case: Text }
+
+fn check(case: Str, is_right: fn() -> Bool fails ParseError) {
+  started = Clock.monotonic()
+  if not is_right() { fail Wrong { case } }
+  Console.print("{case}: {Clock.monotonic() - started}")
+}
+
+// Half of the units are spelled like `k` on another, and so collide.
+fn large_table() -> Table {
+  var units = ["m", "s"].map(symbol => Unit { symbol, accepts: :any_prefix })
+  for n in 0..unit_count / 2 {
+    units.push(Unit { symbol: "u{n}", accepts: :any_prefix })
+    units.push(Unit { symbol: "ku{n}", accepts: :any_prefix })
+  }
+
+  var prefixes: List<Prefix> = [Prefix { symbol: "k", exponent: 3 }]
+  for n in 0..31 { prefixes.push(Prefix { symbol: "p{n}_", exponent: 1 }) }
+  Table.new(units, prefixes)
+}
+
+fn main() {
+  table = large_table()
+  check("collisions", () => table.collisions().size == unit_count / 2)
+
+  check("many labels", () => {
+    var total = 0
+    for _ in 0..repeats {
+      total += unitsym.parse(table, "km·m/s²").units.exponent_of("m")
+    }
+
+    total == 2 * repeats
+  })
+
+  check("a long product", () => {
+    unitsym.parse(table, "km ".repeat(repeats)).factor.power_of_ten() == 3 * repeats
+  })
+
+  check("every unit, deep in parentheses", () => {
+    all = List.filled_by(unit_count / 2, n => "u{n} ku{n}").reversed().join(" ")
+    text = "{"(".repeat(repeats)}{all}{")⁻¹".repeat(repeats)}"
+    unitsym.parse(table, text).units.list.size == unit_count
+  })
+
+  check("many slashes", () => {
+    _ = unitsym.parse(table, "m{"/s".repeat(repeats)}") catch e {
+      :ambiguous_division(readings) = e.problem else return false
+      return unitsym.parse(table, readings.narrow).units.exponent_of("s") == -repeats
+        and unitsym.parse(table, readings.wide).units.exponent_of("s") == 0
+    }
+
+    false
+  })
+
+  check("a long symbol and a long exponent", () => {
+    _ = unitsym.parse(table, "{"k".repeat(repeats)}m^{"0".repeat(repeats)}2") catch e {
+      return e.problem is :symbol(:unknown(_))
+    }
+
+    false
+  })
+}
