@@ -18,6 +18,12 @@ internal fn Powers.new() -> Powers<Base> { Powers {} }
 
 // Returns 0 for a base that isn't in the product.
 pub fn Powers.exponent_of(self, base: Base) -> Int {
+  claim every power in @list {
+    if power.base == base { result == power.exponent }
+  }
+
+  claim result == 0 or @list.any(power => power.base == base)
+
   @list.first_where(power => power.base == base)?.exponent else 0
 }
 

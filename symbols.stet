@@ -110,6 +110,11 @@ pub fn Table.has_unit(self, symbol: Str) -> Bool { @units.has(symbol) }
 
 // Whether the table has this unit and this prefix, and the unit accepts the prefix.
 pub fn Table.accepts(self, unit: Str, prefix: Str) -> Bool {
+  claim result
+    == (@prefixes.has(prefix)
+      and @units.get(unit) is some(rule)
+      and (rule is :any_prefix or (rule is :only(named) and any each in named { each == prefix })))
+
   accepts = @units.get(unit) else return false
   match accepts {
     :no_prefix => false
