@@ -12,3 +12,14 @@
 5. The same product gives the same answer, however it's written.
 6. The list of collisions has every spelling that my table can read in two ways, and nothing else.
 7. No text crashes or hangs my importer.
+
+## Other rules
+- Text isn't normalized, so the micro sign and the Greek mu are different symbols, as are `L` and `l`. A table can list both. Two prefixes of one value give the same factor, but two units never cancel each other.
+- A table is refused if it lists a unit or a prefix twice, if a unit accepts a prefix that isn't listed, or if a symbol is empty or has white space, a superscript digit or sign, or one of `· ⋅ ∙ × * / ( ) ^`. No unit can be called `1`.
+- Digits, dots and hyphens are parts of symbols. So `mmH2O` can be a unit, and `m2`, `s-1`, `N.m` and `10 m` have unknown symbols, unless the table lists them.
+- A parenthesis that touches its neighbor isn't a multiplication. `bar(g)` and `(m)L` are refused.
+- Empty text is refused, and so is `/s`. The empty product is `1`.
+- An unclear slash is refused even if both readings come to the same product. With several slashes, one reading has each divide by just the next operand, and the other by all the rest of its group.
+- A text's faults of syntax are reported before its unknown symbols, and those before an unclear slash.
+- A text is refused if an exponent, of a unit or of a prime in the factor, leaves 64 bits at any step, even if a later term would bring it back.
+- A product's units, and a table's collisions, are in the order of their bytes, so capitals come first.
