@@ -24,8 +24,6 @@ proof fn powers_are_canonical<Base: Ordered + Equal + Owned + Copy>(
 
   prove every power in a.list { a.exponent_of(power.base) == power.exponent }
   prove every power in b.list { b.exponent_of(power.base) == power.exponent }
-  prove every power in a.list { b.list.has(power) }
-  prove every power in b.list { a.list.has(power) }
 
   same_members_sorted(a.list, b.list, (x, y) => x.base < y.base)
 }

@@ -262,15 +262,10 @@ fn Table.splits(self, symbol: Str) -> List<Reading> {
 
   var splits = List<Reading>()
   for prefix, _ in @prefixes {
-    invariant every split in splits { split.prefix is not none and @is_reading(symbol, split) }
     invariant every reading: Reading {
       if reading.prefix is some(tried) and not _rest.has(tried) and @is_reading(symbol, reading) {
         splits.has(reading)
       }
-    }
-
-    prove every unit: Text {
-      if symbol == prefix + unit { symbol.strip_prefix(prefix) == unit }
     }
 
     if symbol.strip_prefix(prefix) is some(unit) and @accepts(unit, prefix) {

@@ -48,7 +48,6 @@ internal fn read_operands(text: Str) -> List<Operand> fails ParseError {
 
     read_ending(edit input, edit operands[latest])
     while input.peek() == ')' {
-      invariant groups_come_first(operands) and latest < operands.size
       invariant if group is some(open) { open < operands.size }
 
       latest = group else fail input.error(:unmatched_parenthesis)
