@@ -31,6 +31,7 @@ internal fn read_operands(text: Str) -> List<Operand> fails ParseError {
   var input = Scanner.new(text), operands = List<Operand>(), is_divisor = false
   var group: Size? = none  // The innermost one that's still open.
   loop {
+    decreases input.rest.size
     invariant groups_come_first(operands)
     invariant if group is some(open) { open < operands.size }
 
@@ -48,6 +49,7 @@ internal fn read_operands(text: Str) -> List<Operand> fails ParseError {
 
     read_ending(edit input, edit operands[latest])
     while input.peek() == ')' {
+      decreases input.rest.size
       invariant if group is some(open) { open < operands.size }
 
       latest = group else fail input.error(:unmatched_parenthesis)

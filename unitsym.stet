@@ -42,10 +42,13 @@ pub Product is Shown {
   }
 }
 
+// Reads a text such as `mL/min` into its canonical product.
 pub fn parse(table: Table, text: Str) -> Product fails ParseError {
   claim if succeeds {
     terms(table, text) returns found and is_product_of(table, found, result)
   }
+
+  claim terminates
 
   product_of(table, terms(table, text))
 }
