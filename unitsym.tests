@@ -18,6 +18,12 @@ test terms_of {
   "% °C mmH2O"         => "%:1 °C:1 mmH2O:1"
 }
 
+test "any white space multiplies, and may stand around a sign" {
+  space = each("\t", "\r\n", "\u{85}", "\u{a0}", "\u{2009}", "\u{202f}", "\u{3000}")
+  expect terms_of("kW{space}h") == "k+W:1 h:1"
+  expect terms_of("_J_/_(_mol_·_K_)_".replace("_", space)) == "J:1 mol:-1 K:-1"
+}
+
 fn refusal(text: Str) -> Text {
   _ = terms(sample_table(), text) catch e { return "{e}" }
   "accepted"
@@ -46,6 +52,11 @@ test "what only looks like a product or an exponent is an unknown symbol" {
   (text, at, symbol) =
     each(("kWh", 0, "kWh"), ("m2", 0, "m2"), ("m^1.5", 3, ".5"), ("10 m", 0, "10"))
   expect terms_of(text) fails ParseError { at, problem: :symbol(:unknown(symbol)) }
+}
+
+test "no number but 1 is passed over" {
+  number = each("100", "1.73", "10", "11", "01", "1.0", "1e3", "1m", "-1", "0", "2")
+  expect terms_of("L/({number} km)") fails ParseError { at: 3, problem: :symbol(:unknown(number)) }
 }
 
 fn parsed(text: Str) -> Text { "{parse(sample_table(), text)}" }
@@ -100,6 +111,12 @@ test "exponents that multiply past 64 bits are refused" {
   }
 }
 
+test "the lowest exponent can't be negated" {
+  (text, at) = each(("1/m^-9223372036854775808", 2), ("1/(m^-9223372036854775808)", 3))
+  expect parsed(text) fails ParseError { at, problem: :exponent_too_large }
+  expect terms_of("1/m^-9223372036854775807") == "m:9223372036854775807"
+}
+
 test "parentheses can nest to any depth" {
   depth = 100_001
   expect parsed("{"(".repeat(depth)}km{")⁻¹".repeat(depth)}") == "10⁻³ m⁻¹"
@@ -129,6 +146,10 @@ test "a divisor with something after it is refused with both readings" {
     ("J / mol·K ", 4, "(J / mol)·K ", "J / (mol·K) "),
     ("mg/kg/h", 3, "(mg/kg)/h", "mg/(kg/h)"),
     ("W/m²K", 2, "(W/m²) K", "W/(m²K)"),
+    ("W/m²Ω", 2, "(W/m²) Ω", "W/(m²Ω)"),
+    ("W/m^2°C", 2, "(W/m^2) °C", "W/(m^2°C)"),
+    ("m/s⁰ K", 2, "(m/s⁰) K", "m/(s⁰ K)"),
+    ("m/1 K", 2, "(m/1) K", "m/(1 K)"),
     ("g m/s K J", 4, "(g m/s) K J", "g m/(s K J)"),
     ("g/(m s)² K", 2, "(g/(m s)²) K", "g/((m s)² K)"),
     ("g/m s/K J", 2, "((g/m) s/K) J", "g/(m s/(K J))"),
@@ -138,6 +159,19 @@ test "a divisor with something after it is refused with both readings" {
   problem = Problem.ambiguous_division(DivisionReadings { narrow, wide })
   expect parsed(text) fails ParseError { at, problem }
   expect parsed(narrow) != parsed(wide)
+}
+
+test "an unclear slash is found however far into the text it is" {
+  start = "g ".repeat(each(200, 40_000))
+  readings = DivisionReadings { narrow: "({start}m/s) K", wide: "{start}m/(s K)" }
+  expect parsed("{start}m/s K") fails ParseError {
+    at: start.size + 2,
+    problem: :ambiguous_division(readings),
+  }
+}
+
+test "an unclear slash is refused even if its readings agree" {
+  expect refusal("m/s K⁰") == `at byte 2: this could mean "(m/s) K⁰" or "m/(s K⁰)"`
 }
 
 test "the message for an unclear slash has both readings" {
