@@ -4,55 +4,92 @@ import unitsym { Prefix, Table, Unit }
 
 fn small_table() -> Table {
   Table.new(
-    [Unit { symbol: "m", accepts: :any_prefix }, Unit { symbol: "s", accepts: :only(["m"]) }],
-    [Prefix { symbol: "k", exponent: 3 }, Prefix { symbol: "m", exponent: -3 }],
+    [
+      Unit { symbol: "m", accepts: :any_prefix },
+      Unit { symbol: "s", accepts: :only(["m"]) },
+      Unit { symbol: "Ω", accepts: :only(["µ", "Ki", "𝑥"]) },
+    ],
+    [
+      Prefix { symbol: "k", exponent: 3 },
+      Prefix { symbol: "m", exponent: -3 },
+      Prefix { symbol: "µ", exponent: -6 },
+      Prefix { symbol: "Ki", exponent: 10, base: 2 },
+      Prefix { symbol: "𝑥", exponent: -1, base: 60 },
+    ],
   )
 }
 
-// The exponents of 10, m and s.
-data Value { ten: Int = 0, m: Int = 0, s: Int = 0 }
+// The exponents of three primes and three units.
+data Value { two: Int = 0, three: Int = 0, five: Int = 0, m: Int = 0, s: Int = 0, ohm: Int = 0 }
 
 fn Value.times(self, other: Value, exponent: Int) -> Value {
-  Value { ten: @ten + other.ten * exponent, m: @m + other.m * exponent, s: @s + other.s * exponent }
+  Value {
+    two: @two + other.two * exponent,
+    three: @three + other.three * exponent,
+    five: @five + other.five * exponent,
+    m: @m + other.m * exponent,
+    s: @s + other.s * exponent,
+    ohm: @ohm + other.ohm * exponent,
+  }
 }
 
 table word_value(word: Str) -> Value? {
-  "1"  => Value {}
-  "m"  => Value { m: 1 }
-  "s"  => Value { s: 1 }
-  "km" => Value { ten: 3, m: 1 }
-  "mm" => Value { ten: -3, m: 1 }
-  "ms" => Value { ten: -3, s: 1 }
-  else => none
+  "1"   => Value {}
+  "m"   => Value { m: 1 }
+  "s"   => Value { s: 1 }
+  "Ω"   => Value { ohm: 1 }
+  "km"  => Value { two: 3, five: 3, m: 1 }
+  "mm"  => Value { two: -3, five: -3, m: 1 }
+  "µm"  => Value { two: -6, five: -6, m: 1 }
+  "Kim" => Value { two: 10, m: 1 }
+  "𝑥m"  => Value { two: -2, three: -1, five: -1, m: 1 }
+  "ms"  => Value { two: -3, five: -3, s: 1 }
+  "µΩ"  => Value { two: -6, five: -6, ohm: 1 }
+  "KiΩ" => Value { two: 10, ohm: 1 }
+  "𝑥Ω"  => Value { two: -2, three: -1, five: -1, ohm: 1 }
+  else  => none
 }
+
+// All that Unicode calls White_Space.
+const spaces = " \t\n\u{b}\u{c}\r\u{85}\u{a0}\u{1680}\u{2000}\u{2001}\u{2002}\u{2003}\u{2004}"
+  + "\u{2005}\u{2006}\u{2007}\u{2008}\u{2009}\u{200a}\u{2028}\u{2029}\u{202f}\u{205f}\u{3000}"
+
+const times_signs = "·⋅∙×*"
+const plain_digits = "0123456789"
+const raised_digits = "⁰¹²³⁴⁵⁶⁷⁸⁹"
+const ends_a_word = spaces + times_signs + raised_digits + "⁺⁻^/()"
 
 // How far a slash reaches. A strict one has to have the last operand of its group after it.
 type Reach = strict | narrow | wide
 
-// Reads a text whose only exponents are ⁻¹ and runs of ².
 fn model(text: Str, reach: Reach) -> Value? {
-  var spaced = copy text
-  for last in ["²", "¹"] {
-    for letter in ["k", "m", "s"] { spaced = spaced.replace(last + letter, "{last} {letter}") }
-  }
-
-  var rest: Str = spaced
+  var rest = text
   value = try product(edit rest, reach)
   if rest.is_empty() { value } else { none }
 }
 
-fn eat(edit rest: Str, sign: Str) -> Bool {
-  rest = rest.strip_prefix(sign) else return false
-  true
+fn first_of(text: Str, choices: Str) -> Char? {
+  var rest = text
+  first = try rest.next_char()
+  if choices.contains("{first}") { first } else { none }
 }
 
-fn is_at_end(rest: Str) -> Bool { rest.trim().is_empty() or rest.trim().starts_with(")") }
+fn eat(edit rest: Str, choices: Str) -> Bool {
+  first_of(rest, choices) is not none and rest.next_char() is not none
+}
+
+fn trimmed(text: Str) -> Str {
+  var rest = text
+  while eat(edit rest, spaces) {}
+  rest
+}
+
+fn is_at_end(rest: Str) -> Bool { trimmed(rest).is_empty() or trimmed(rest).starts_with(")") }
 
 fn product(edit rest: Str, reach: Reach) -> Value? {
   var value = try operand(edit rest, reach)
   while not is_at_end(rest) {
-    is_spaced = rest.starts_with(" ")
-    rest = rest.trim_start()
+    rest = trimmed(rest)
     if eat(edit rest, "/") {
       divisor = try if reach is :wide {
         product(edit rest, reach)
@@ -62,43 +99,63 @@ fn product(edit rest: Str, reach: Reach) -> Value? {
 
       if reach is :strict and not is_at_end(rest) { return none }
       value = value.times(divisor, -1)
-    } else if eat(edit rest, "·") or is_spaced {
-      value = value.times(try operand(edit rest, reach), 1)
     } else {
-      return none
+      _ = eat(edit rest, times_signs)
+      value = value.times(try operand(edit rest, reach), 1)
     }
   }
 
-  rest = rest.trim_start()
+  rest = trimmed(rest)
   value
 }
 
+// Refuses an operand that touches something that it mustn't.
 fn operand(edit rest: Str, reach: Reach) -> Value? {
-  rest = rest.trim_start()
+  rest = trimmed(rest)
   var value = Value {}
   if eat(edit rest, "(") {
     value = try product(edit rest, reach)
     if not eat(edit rest, ")") { return none }
   } else {
-    size = rest.bytes.skip(0, ascii_set("kms1"))
-    value = try word_value(rest[..size])
-    rest = rest[size..]
+    var word = ""
+    while first_of(rest, ends_a_word) is none and rest.next_char() is some(c) { word.push_char(c) }
+    value = try word_value(word)
   }
 
-  if eat(edit rest, "⁻¹") { return Value {}.times(value, -1) }
+  var can_touch_a_word = true
+  if eat(edit rest, "^") {
+    value = Value {}.times(value, try number(edit rest, "+", "-−", plain_digits))
+  } else if first_of(rest, "⁺⁻" + raised_digits) is not none {
+    value = Value {}.times(value, try number(edit rest, "⁺", "⁻", raised_digits))
+  } else {
+    can_touch_a_word = false
+  }
 
-  var digits = ""
-  while eat(edit rest, "²") { digits.add("2") }
-  Value {}.times(value, digits.to_int() else 1)
+  if rest.is_empty() or first_of(rest, spaces + times_signs + "/)") is not none { return value }
+  if can_touch_a_word and first_of(rest, ends_a_word + plain_digits) is none { value } else { none }
+}
+
+fn number(edit rest: Str, plus: Str, minus: Str, digits: Str) -> Int? {
+  var written = if not eat(edit rest, plus) and eat(edit rest, minus) { "-" } else { "" }
+  while first_of(rest, digits) is some(digit) {
+    written.add_int(try digits.char_list().find(digit))
+    _ = rest.next_char()
+  }
+
+  written.to_int()
 }
 
 fn value_of(table: Table, text: Str) -> Value {
   found = unitsym.parse(table, text)
-  expect found.units.list.all(power => power.base == "m" or power.base == "s")
+  expect found.units.list.all(power => power.base is "m" | "s" | "Ω")
+  expect found.factor.primes.list.all(power => power.base is 2 | 3 | 5)
   Value {
-    ten: found.factor.power_of_ten() else panic("the prefixes are decimal"),
+    two: found.factor.exponent_of(2),
+    three: found.factor.exponent_of(3),
+    five: found.factor.exponent_of(5),
     m: found.units.exponent_of("m"),
     s: found.units.exponent_of("s"),
+    ohm: found.units.exponent_of("Ω"),
   }
 }
 
@@ -117,38 +174,82 @@ fn expect_agreement(table: Table, text: Str) {
   expect value == model(text, :strict)
 }
 
-fn try_every_ending(table: Table, start: Str, length: Int) {
+fn try_every_ending(table: Table, start: Str, alphabet: Str, length: Int) {
   expect_agreement(table, start)
   if length == 0 { return }
-  for piece in ["k", "m", "s", "1", "²", " ", "·", "/", "(", ")"] {
-    try_every_ending(table, start + piece, length - 1)
-  }
+  for c in alphabet.chars { try_every_ending(table, "{start}{c}", alphabet, length - 1) }
 }
 
 test "every text of up to five characters agrees with the model" {
   set_time_limit(120s)
-  try_every_ending(small_table(), "", 5)
+  try_every_ending(small_table(), "", "kms1² ·/()", 5)
 }
 
-type Word = m | s | km | mm | ms | one
-type Join = space | dot | slash | spaced_slash | touch
-type Exponent = unwritten | squared | inverted
+test "every short exponent agrees with the model, whatever follows it" {
+  set_time_limit(120s)
+  try_every_ending(small_table(), each("µΩ", "m/(s)"), "^-−+01⁻⁺⁰³Ω\u{2009}", 4)
+}
 
-// A step adds a word, and may open a parenthesis before it or close one after it.
-data Step { join: Join, word: Word, exponent: Exponent, opens: Bool, closes: Bool }
+// The last white space is U+3000.
+test "every character up to U+3000 agrees with the model" {
+  set_time_limit(120s)
+  table = small_table()
+  for c in '\u{0}'..='\u{3000}' {
+    for text in ["m{c}s", "m/s²{c}", "m^{c}1"] { expect_agreement(table, text) }
+  }
+}
+
+const words: List<Text> = ["m", "s", "km", "mm", "ms", "1", "Ω", "µΩ", "KiΩ", "𝑥Ω"]
+
+type Join = space | times | slash | spaced_slash | touch
+type Notation = unwritten | raised | caret
+
+// Even when they multiply at every step, these stay inside 64 bits.
+type SmallExponent = Int where -4 <= it <= 4
+
+// A step adds a word, and may open a parenthesis before it or close one after it. Its `spelling`
+// chooses among the characters that mean the same.
+data Step {
+  join: Join,
+  word: u8,
+  notation: Notation,
+  exponent: SmallExponent,
+  spelling: u8,
+  opens: Bool,
+  closes: Bool,
+}
+
 type Steps = List<Step> where it.size <= 24
 
-test "longer texts agree with the model" (steps: Steps) {
-  var text = "km", depth = 0
+fn Step.one_of(self, choices: Str) -> Char { choices.char_list()[@spelling % choices.char_count()] }
+
+fn Step.written_exponent(self) -> Text {
+  is_padded = @spelling % 3 == 2
+  match @notation {
+    :unwritten => ""
+    :raised => {
+      sign = if @exponent < 0 { "⁻" } else if is_padded { "⁺⁰" } else { "" }
+      "{sign}{raised_digits.char_list()[@exponent.abs()]}"
+    }
+    :caret => {
+      sign = if @exponent < 0 { "{@one_of("-−")}" } else if is_padded { "+0" } else { "" }
+      "^{sign}{@exponent.abs()}"
+    }
+  }
+}
+
+test "longer texts agree with the model" (steps: Steps, indent: u8) {
+  table = small_table()
+  var text = "{"\u{2009}".repeat(indent)}km", depth = 0, has_exponent = false
   for step in steps {
-    can_touch =
-      (text.ends_with("²") or text.ends_with("¹")) and not step.opens and step.word != :one
+    word = words[step.word % words.size]
+    space = step.one_of(spaces)
     text.add(match step.join {
-      :touch if can_touch => ""
-      :space | :touch => " "
-      :dot => "·"
+      :touch if has_exponent and not step.opens and word != "1" => ""
+      :space | :touch => "{space}"
+      :times => "{step.one_of(times_signs)}"
       :slash => "/"
-      :spaced_slash => " / "
+      :spaced_slash => "{space}/{space}"
     })
 
     if step.opens {
@@ -156,20 +257,17 @@ test "longer texts agree with the model" (steps: Steps) {
       depth += 1
     }
 
-    text.add(if step.word is :one { "1" } else { step.word.name })
+    text.add(word)
     if step.closes and depth > 0 {
       text.add(")")
       depth -= 1
     }
 
-    text.add(match step.exponent {
-      :unwritten => ""
-      :squared => "²"
-      :inverted => "⁻¹"
-    })
+    text.add(step.written_exponent())
+    has_exponent = step.notation != :unwritten
 
     whole = text + ")".repeat(depth)
     expect model(whole, :narrow) is not none
-    expect_agreement(small_table(), whole)
+    expect_agreement(table, whole)
   }
 }
