@@ -1,5 +1,7 @@
 // The characters that mean something in unit text.
 
+import ./grammar { kind_of }
+
 const superscript_digits: [Char; 10] = ['⁰', '¹', '²', '³', '⁴', '⁵', '⁶', '⁷', '⁸', '⁹']
 
 internal fn is_times_sign(c: Char) -> Bool { c is '·' | '⋅' | '∙' | '×' | '*' }
@@ -11,6 +13,8 @@ internal fn is_superscript(c: Char) -> Bool { c is '⁻' | '⁺' or superscript_
 // A symbol is a run of any characters that have no other meaning, so `°C`, `%` and `mmH2O` are all
 // symbols.
 internal fn is_symbol_char(c: Char) -> Bool {
+  claim result == (kind_of(c) is :symbol)
+
   not (c.is_space() or is_times_sign(c) or is_superscript(c) or c is '/' | '(' | ')' | '^')
 }
 

@@ -1,6 +1,7 @@
 // The caller's units and prefixes, and where a prefix ends and a unit begins.
 
 import ./factor { PrefixBase, Factor }
+import ./grammar { is_symbol }
 import ./notation { is_symbol_char }
 
 // A prefix stands for `base` to the power `exponent`.
@@ -55,6 +56,8 @@ SymbolError is Shown {
 pub type Table { units: Map<Text, Accepts>, prefixes: Map<Text, Factor> }
 
 pub fn Table.new(units: [Unit], prefixes: [Prefix]) -> Table fails TableError {
+  claim succeeds == (are_good_prefixes(prefixes) and are_good_units(units, prefixes))
+
   claim if succeeds {
     every symbol: Text {
       result.has_unit(symbol) == units.any(unit => unit.symbol == symbol)
@@ -103,6 +106,8 @@ pub fn Table.new(units: [Unit], prefixes: [Prefix]) -> Table fails TableError {
 }
 
 fn is_writable(symbol: Str) -> Bool {
+  claim result == is_symbol(symbol)
+
   not symbol.is_empty() and symbol.char_list().all(is_symbol_char)
 }
 
@@ -274,6 +279,25 @@ fn Table.splits(self, symbol: Str) -> List<Reading> {
   }
 
   splits
+}
+
+// Each can be written, and is listed once.
+pub spec fn are_good_prefixes(prefixes: [Prefix]) -> Bool {
+  every j, prefix in prefixes {
+    is_symbol(prefix.symbol) and every i in 0..j { prefixes[i].symbol != prefix.symbol }
+  }
+}
+
+// Each can be written, is listed once, and names only prefixes that are listed.
+pub spec fn are_good_units(units: [Unit], prefixes: [Prefix]) -> Bool {
+  every j, unit in units {
+    is_symbol(unit.symbol)
+      and unit.symbol != "1"
+      and (every i in 0..j { units[i].symbol != unit.symbol })
+      and if unit.accepts is :only(named) {
+        every name in named { prefixes.any(prefix => prefix.symbol == name) }
+      }
+  }
 }
 
 // Whether the reading spells the symbol, byte for byte, and the table allows it.
