@@ -20,3 +20,88 @@ pub spec fn kind_of(c: Char) -> Kind {
 pub spec fn is_symbol(text: Str) -> Bool {
   text.size > 0 and every c in text.chars { kind_of(c) is :symbol }
 }
+
+// Positions count bytes. There's no character at the end of the text.
+pub spec fn char_at(text: [u8], at: Int) -> Char? {
+  opaque
+
+  claim if result is not none { 0 <= at and at + utf8_width(text[at]) <= text.size }
+
+  if 0 <= at < text.size and utf8_whole(text, at) {
+    Char.of(u32(utf8_point(text, at)))
+  } else {
+    none
+  }
+}
+
+pub spec fn is_at(text: [u8], at: Int, kind: Kind) -> Bool {
+  char_at(text, at) is some(c) and kind_of(c) == kind
+}
+
+pub spec fn after_char(text: [u8], at: Int) -> Int {
+  if char_at(text, at) is none { at } else { at + utf8_width(text[at]) }
+}
+
+// Passes over any characters of one kind.
+pub spec fn after_all(text: [u8], at: Int, kind: Kind) -> Int {
+  decreases text.size - at
+  claim result == at or at < result <= text.size
+  claim not is_at(text, result, kind)
+
+  if is_at(text, at, kind) { after_all(text, after_char(text, at), kind) } else { at }
+}
+
+// An exponent is written as in `^-2`, or raised as in `⁻²`.
+pub spec fn digit_value(c: Char, is_raised: Bool) -> Int? {
+  if not is_raised {
+    return if '0' <= c <= '9' { Int(c) - Int('0') } else { none }
+  }
+
+  match c {
+    '⁰' => 0
+    '¹' => 1
+    '²' => 2
+    '³' => 3
+    '⁴'..='⁹' => Int(c) - Int('⁴') + 4
+    else => none
+  }
+}
+
+pub spec data Number { value: Int, end: Int }
+
+// Reads any digits, as the rest of a number that has come to `so_far`.
+pub spec fn digits_at(text: [u8], at: Int, is_raised: Bool, so_far: Int) -> Number {
+  decreases text.size - at
+  claim result.end == at or at < result.end <= text.size
+  claim if so_far >= 0 { result.value >= so_far }
+
+  if char_at(text, at) is some(c) and digit_value(c, is_raised) is some(digit) {
+    digits_at(text, after_char(text, at), is_raised, so_far * 10 + digit)
+  } else {
+    Number { value: so_far, end: at }
+  }
+}
+
+// Reads an optional sign and then digits, or returns none if there are no digits.
+pub spec fn number_at(text: [u8], at: Int, is_raised: Bool) -> Number? {
+  sign = char_at(text, at)
+  is_minus = if is_raised { sign == '⁻' } else { sign == '-' or sign == '−' }
+  is_plus = if is_raised { sign == '⁺' } else { sign == '+' }
+  first = if is_minus or is_plus { after_char(text, at) } else { at }
+  digits = digits_at(text, first, is_raised, 0)
+  if digits.end == first { return none }
+  Number { value: if is_minus { -digits.value } else { digits.value }, end: digits.end }
+}
+
+// An exponent that isn't written is 1. One that's begun and has no digits is none.
+pub spec fn exponent_at(text: [u8], at: Int) -> Number? {
+  opaque
+
+  claim if result is some(exponent) { exponent.end == at or at < exponent.end <= text.size }
+
+  if is_at(text, at, :caret) { return number_at(text, after_char(text, at), false) }
+  if is_at(text, at, :raised) { return number_at(text, at, true) }
+  Number { value: 1, end: at }
+}
+
+pub spec fn fits(exponent: Int) -> Bool { -(1 << 63) <= exponent < 1 << 63 }

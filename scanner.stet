@@ -1,65 +1,131 @@
 // Reads the small pieces of unit text: spaces, signs, symbols and exponents.
 
-import unicode
-import ./notation { is_superscript, superscript_digit }
+import ./grammar {
+  after_all, after_char, char_at, digit_value, digits_at, exponent_at, fits, number_at,
+}
+import ./notation { is_superscript, is_symbol_char, superscript_digit }
 import ./problem { ParseError, Problem }
 
-internal type Scanner { size: Size, pub readonly rest: Str } where rest.size <= size
+internal type Scanner { pub readonly text: Str, pub readonly rest: Str }
+  where rest.size <= text.size
+  claim @rest == @text.bytes[@text.size - @rest.size..]
+  claim every method { @text == old @text }
 
-internal fn Scanner.new(text: Str) -> Scanner { Scanner { size: text.size, rest: text } }
+internal fn Scanner.new(text: Str) -> Scanner { Scanner { text, rest: text } }
 
-internal fn Scanner.position(self) -> Size { @size - @rest.size }
+internal fn Scanner.position(self) -> Size { @text.size - @rest.size }
 
 internal fn Scanner.error(self, take problem: Problem) -> ParseError {
   ParseError { at: @position(), problem }
 }
 
 internal fn Scanner.peek(self) -> Char? {
+  claim result == char_at(@text, @position())
+  claim (result is none) == @rest.is_empty()
+
   var ahead = @rest
   ahead.next_char()
 }
 
+internal fn Scanner.advance(edit self) {
+  claim @position() == after_char(@text, (old self).position())
+
+  _ = @rest.next_char()
+}
+
 // Moves past the next character, if it's wanted.
-internal fn Scanner.eat(edit self, is_wanted: fn(Char) -> Bool) -> Bool {
-  var ahead = @rest
-  if not (ahead.next_char() is some(c) and is_wanted(c)) { return false }
-  @rest = ahead
+internal inline fn Scanner.eat(edit self, is_wanted: fn(Char) -> Bool) -> Bool {
+  if not (@peek() is some(c) and is_wanted(c)) { return false }
+  @advance()
   true
 }
 
-internal fn Scanner.eat_while(edit self, is_wanted: fn(Char) -> Bool) -> Str {
-  (eaten, rest) = unicode.split_prefix_where(@rest, is_wanted)
-  @rest = rest
-  eaten
+internal fn Scanner.skip_spaces(edit self) {
+  claim @position() == after_all(@text, (old self).position(), :space)
+
+  while @eat(c => c.is_space()) {
+    decreases @rest.size
+    invariant @text == old @text
+    invariant after_all(@text, @position(), :space)
+      == after_all(@text, (old self).position(), :space)
+  }
 }
 
-internal fn Scanner.skip_spaces(edit self) { _ = @eat_while(c => c.is_space()) }
+// Returns an empty text if no symbol comes next.
+internal fn Scanner.eat_symbol(edit self) -> Str {
+  claim @position() == after_all(@text, (old self).position(), :symbol)
+  claim result == @text.bytes[(old self).position()..@position()]
+
+  from = @rest
+  while @eat(is_symbol_char) {
+    decreases @rest.size
+    invariant @text == old @text and @rest.size <= from.size
+    invariant after_all(@text, @position(), :symbol)
+      == after_all(@text, (old self).position(), :symbol)
+  }
+
+  from.first_bytes(from.size - @rest.size)
+}
 
 // Reads an exponent such as `⁻²` or `^-2`, if one comes next.
 internal fn Scanner.eat_exponent(edit self) -> Int? fails ParseError {
-  if @eat(c => c == '^') {
-    return @signed_number(c => c is '-' | '−', '+', c => c.to_digit(10))
+  spec written = exponent_at(old @text, (old self).position())
+
+  claim succeeds == (written is some(exponent) and fits(exponent.value))
+  claim if succeeds and written is some(exponent) {
+    (result else 1) == exponent.value and @position() == exponent.end
   }
 
-  if @peek() is some(next) and is_superscript(next) {
-    return @signed_number(c => c == '⁻', '⁺', superscript_digit)
+  claim if succeeds { (result is none) == (@position() == (old self).position()) }
+  claim if fails error {
+    error.problem == if written is none { :expected_digits } else { :exponent_too_large }
   }
 
+  if @eat(c => c == '^') { return @signed_number(is_raised: false) }
+  if @peek() is some(next) and is_superscript(next) { return @signed_number(is_raised: true) }
   none
 }
 
-fn Scanner.signed_number(
-  edit self,
-  is_minus: fn(Char) -> Bool,
-  plus: Char,
-  digit_value: fn(Char) -> Int?,
-) -> Int fails ParseError {
-  too_large = @error(:exponent_too_large)
-  var written = ""
-  if @eat(is_minus) { written.add("-") } else { _ = @eat(c => c == plus) }
+fn Scanner.signed_number(edit self, is_raised: Bool) -> Int fails ParseError {
+  spec written = number_at(old @text, (old self).position(), is_raised)
 
-  digits = @eat_while(c => digit_value(c) is not none)
-  if digits.is_empty() { fail @error(:expected_digits) }
-  for digit in digits.char_list().filter_map(digit_value) { written.add_int(digit) }
-  written.to_int() else fail too_large
+  claim succeeds == (written is some(number) and fits(number.value))
+  claim if succeeds and written is some(number) {
+    result == number.value and @position() == number.end
+  }
+
+  claim if fails error {
+    error.problem == if written is none { :expected_digits } else { :exponent_too_large }
+  }
+
+  too_large = @error(:exponent_too_large)
+  is_minus = @eat(c => if is_raised { c == '⁻' } else { c is '-' | '−' })
+  if not is_minus {
+    _ = @eat(c => c == if is_raised { '⁺' } else { '+' })
+  }
+
+  first = @position()
+  var value = 0
+  while @peek() is some(c) and exponent_digit(c, is_raised) is some(digit) {
+    decreases @rest.size
+    invariant @text == old @text and first <= @position()
+    invariant if is_minus { value <= 0 } else { value >= 0 }
+    invariant digits_at(@text, @position(), is_raised, if is_minus { -value } else { value })
+      == digits_at(@text, first, is_raised, 0)
+
+    // The sign goes on each digit, since the lowest Int has no positive twin.
+    value =
+      value.checked_mul(10)?.checked_add(if is_minus { -digit } else { digit }) else fail too_large
+    @advance()
+  }
+
+  if @position() == first { fail @error(:expected_digits) }
+  value
+}
+
+fn exponent_digit(c: Char, is_raised: Bool) -> Int? {
+  claim result == digit_value(c, is_raised)
+  claim if result is some(digit) { 0 <= digit <= 9 }
+
+  if is_raised { superscript_digit(c) } else { c.to_digit(10) }
 }

@@ -72,7 +72,7 @@ internal fn read_operands(text: Str) -> List<Operand> fails ParseError {
 
 // Returns none for a `1`.
 fn read_symbol(edit input: Scanner) -> Str? fails ParseError {
-  symbol = input.eat_while(is_symbol_char)
+  symbol = input.eat_symbol()
   if symbol.is_empty() { fail input.error(:expected_unit) }
   if symbol == "1" { none } else { symbol }
 }
