@@ -12,11 +12,13 @@ data Insertion { at: Size, text: Str }
 
 // Fails at the first divisor that isn't the last operand of its group.
 internal fn check_unambiguous(text: Str, operands: [Operand]) fails ParseError {
-  spans = group_spans(operands)
-  unclear =
-    operands.filter(operand => operand.is_divisor and operand.end < spans[operand.group].end)
+  claim fails == operands.any(operand => operand.is_divisor and not operand.is_last)
+  claim if fails error { error.problem is :ambiguous_division(_) }
+
+  unclear = operands.filter(operand => operand.is_divisor and not operand.is_last)
   first = unclear.first() else return
 
+  spans = group_spans(operands)
   var narrow = List<Insertion>(), wide = List<Insertion>()
   for divisor in unclear {
     span = spans[divisor.group]

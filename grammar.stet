@@ -105,3 +105,64 @@ pub spec fn exponent_at(text: [u8], at: Int) -> Number? {
 }
 
 pub spec fn fits(exponent: Int) -> Bool { -(1 << 63) <= exponent < 1 << 63 }
+
+pub spec fn after_spaces(text: [u8], at: Int) -> Int { after_all(text, at, :space) }
+
+// What comes after an operand: the end of its product, or another operand that starts at `next`.
+pub spec data Join { is_last: Bool = false, is_slash: Bool = false, next: Int }
+
+// Returns none if what touches the operand that ends at `end` mustn't do so.
+pub spec fn join_at(text: [u8], end: Int, has_exponent: Bool) -> Join? {
+  claim if result is some(join) { join.next == end or end < join.next <= text.size }
+
+  at = after_spaces(text, end)
+  if at == text.size or is_at(text, at, :close) { return Join { is_last: true, next: at } }
+
+  after_sign = after_spaces(text, after_char(text, at))
+  if is_at(text, at, :slash) { return Join { is_slash: true, next: after_sign } }
+  if is_at(text, at, :times) { return Join { next: after_sign } }
+
+  is_digit = char_at(text, at) is some(c) and '0' <= c <= '9'
+  may_touch = has_exponent and is_at(text, at, :symbol) and not is_digit
+  if at > end or may_touch { Join { next: at } } else { none }
+}
+
+// Where the first operand of the group that opens at `open` starts.
+pub spec fn inside(text: [u8], open: Int) -> Int { after_spaces(text, after_char(text, open)) }
+
+//     base = symbol | "(" product ")"
+pub spec fn base_end(text: [u8], at: Int) -> Int? {
+  opaque
+
+  decreases (text.size - at, 0)
+  claim if result is some(end) { 0 <= at < end <= text.size }
+
+  if is_at(text, at, :symbol) { return after_all(text, at, :symbol) }
+  if not is_at(text, at, :open) { return none }
+  close = try product_end(text, inside(text, at))
+  if is_at(text, close, :close) { after_char(text, close) } else { none }
+}
+
+//     product = base [ exponent ] [ join product ]
+pub spec fn product_end(text: [u8], at: Int) -> Int? {
+  opaque
+
+  decreases (text.size - at, 1)
+  claim if result is some(end) { 0 <= at < end <= text.size }
+
+  end = try base_end(text, at)
+  exponent = try exponent_at(text, end)
+  join = try join_at(text, exponent.end, exponent.end > end)
+  if join.is_last { join.next } else { product_end(text, join.next) }
+}
+
+pub spec fn is_well_formed(text: [u8]) -> Bool {
+  product_end(text, after_spaces(text, 0)) == text.size
+}
+
+// Whether some exponent doesn't fit in 64 bits, just as it's written.
+pub spec fn has_huge_number(text: [u8]) -> Bool {
+  any at in 0..text.size {
+    exponent_at(text, at) is some(exponent) and not fits(exponent.value)
+  }
+}

@@ -14,6 +14,11 @@ pub type Problem =
   | ambiguous_division(DivisionReadings)
   | exponent_too_large
 
+// Whether it says that the text doesn't follow the grammar.
+pub spec fn Problem.is_syntax(self) -> Bool {
+  self is :expected_unit | :expected_operator | :expected_digits | :unmatched_parenthesis
+}
+
 // The whole text, with parentheses added to settle how far each slash reaches.
 pub data DivisionReadings {
   narrow: Text,  // A slash divides by just the next operand, as in `(a/b) c`.

@@ -6,6 +6,7 @@ must only panic explicitly
 
 import ./division
 import ./factor
+import ./grammar { is_well_formed }
 import ./powers
 import ./problem
 import ./symbols
@@ -89,6 +90,11 @@ pub data Term { at: Size, symbol: Text, reading: Reading, exponent: Int }
 
 // Returns a text's symbols in the order that they're written, with none merged or canceled.
 pub fn terms(table: Table, text: Str) -> List<Term> fails ParseError {
+  claim if succeeds { is_well_formed(text) }
+  claim if fails error {
+    if error.problem.is_syntax() { not is_well_formed(text) }
+  }
+
   claim if succeeds {
     every term in result { table.resolve(term.symbol) == term.reading }
   }
