@@ -166,3 +166,62 @@ pub spec fn has_huge_number(text: [u8]) -> Bool {
     exponent_at(text, at) is some(exponent) and not fits(exponent.value)
   }
 }
+
+// One operand of a text: a symbol, a `1` or a group in parentheses.
+pub spec data Part {
+  start: Int,
+  symbol: List<u8>?,  // It's none for a `1`, and for a group.
+  written: Int,       // Its exponent as it's written.
+  own: Int,           // The same, but negated after a slash.
+  exponent: Int,      // That times the exponent of the group that it's in.
+  is_unclear: Bool,   // It follows a slash, and isn't the last of its group.
+}
+
+pub spec fn symbol_at(text: [u8], at: Int) -> List<u8>? {
+  if not is_at(text, at, :symbol) { return none }
+  symbol = text[at..after_all(text, at, :symbol)]
+  if symbol == "1" { none } else { symbol }
+}
+
+// Lists the operands from `at` to the end of a group whose exponent is `outer`, and those in them.
+pub spec fn parts_from(text: [u8], at: Int, is_divisor: Bool, outer: Int) -> List<Part> {
+  opaque
+
+  decreases text.size - at
+
+  end = base_end(text, at) else return []
+  written = exponent_at(text, end) else return []
+  join = join_at(text, written.end, written.end > end) else return []
+
+  own = if is_divisor { -written.value } else { written.value }
+  part = Part {
+    start: at,
+    symbol: symbol_at(text, at),
+    written: written.value,
+    own,
+    exponent: own * outer,
+    is_unclear: is_divisor and not join.is_last,
+  }
+
+  inner = if is_at(text, at, :open) {
+    parts_from(text, inside(text, at), false, part.exponent)
+  } else {
+    []
+  }
+
+  later = if join.is_last { [] } else { parts_from(text, join.next, join.is_slash, outer) }
+  [part] + inner + later
+}
+
+// All the operands of a well-formed text, in the order that they start.
+pub spec fn parts_of(text: [u8]) -> List<Part> { parts_from(text, after_spaces(text, 0), false, 1) }
+
+pub spec fn exponents_fit(parts: [Part]) -> Bool {
+  every part in parts {
+    fits(part.written) and fits(part.own) and fits(part.exponent)
+  }
+}
+
+pub spec fn has_unclear_slash(text: [u8]) -> Bool {
+  any part in parts_of(text) { part.is_unclear }
+}

@@ -142,6 +142,8 @@ pub fn Table.resolve(self, symbol: Str) -> Reading fails SymbolError {
     succeeds and result == Reading { prefix: none, unit: symbol }
   }
 
+  claim succeeds == @can_read(symbol)
+  claim if succeeds { @reads_as(symbol, result) }
   claim if succeeds { @is_reading(symbol, result) }
 
   // Anything else is read exactly when it has one reading.
@@ -301,12 +303,24 @@ pub spec fn are_good_units(units: [Unit], prefixes: [Prefix]) -> Bool {
 }
 
 // Whether the reading spells the symbol, byte for byte, and the table allows it.
-pub spec fn Table.is_reading(self, symbol: Str, reading: Reading) -> Bool {
+pub spec fn Table.is_reading(self, symbol: [u8], reading: Reading) -> Bool {
   if reading.prefix is some(prefix) {
     symbol == prefix + reading.unit and @accepts(reading.unit, prefix)
   } else {
     symbol == reading.unit and @has_unit(reading.unit)
   }
+}
+
+// Whether the reading is the whole unit, or else the only one.
+pub spec fn Table.reads_as(self, symbol: [u8], reading: Reading) -> Bool {
+  @is_reading(symbol, reading)
+    and (reading.prefix is none or every other: Reading {
+      if @is_reading(symbol, other) { other == reading }
+    })
+}
+
+pub spec fn Table.can_read(self, symbol: [u8]) -> Bool {
+  any reading: Reading { @reads_as(symbol, reading) }
 }
 
 // Whether the collision lists just the symbol's readings, and there are several.

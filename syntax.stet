@@ -5,9 +5,11 @@
 //
 // The result is a flat list and nothing recurses, so parentheses can nest to any depth.
 
+part proofs/syntax
+
 import ./grammar {
-  after_all, after_spaces, base_end, exponent_at, fits, has_huge_number, inside, is_at,
-  is_well_formed, join_at, product_end,
+  Part, exponents_fit, parts_from, parts_of, symbol_at, after_all, after_spaces, base_end,
+  exponent_at, fits, has_huge_number, inside, is_at, is_well_formed, join_at, product_end,
 }
 import ./notation { is_symbol_char, is_times_sign }
 import ./problem { ParseError }
@@ -29,39 +31,36 @@ internal spec fn groups_come_first(operands: [Operand]) -> Bool {
   }
 }
 
-// Whether the product that goes on at `at` ends where the whole of its group does.
-spec fn continues(text: [u8], operands: [Operand], group: Size?, at: Int) -> Bool {
-  (if is_well_formed(text) { product_end(text, at) is not none })
-    and if group is some(open) {
-      open < operands.size
-        and is_at(text, operands[open].start, :open)
-        and product_end(text, at) == product_end(text, inside(text, operands[open].start))
-    } else {
-      product_end(text, at) == product_end(text, after_spaces(text, 0))
-    }
+// Whether the operand at `index` says what the grammar's part at that index does.
+internal spec fn is_part(parts: [Part], index: Int, operand: Operand) -> Bool {
+  0 <= index < parts.size
+    and operand.start == parts[index].start
+    and operand.symbol == parts[index].symbol
+    and (operand.exponent else 1) == parts[index].written
+    and parts[index].own == parts[index].written * (if operand.is_divisor { -1 } else { 1 })
+    and parts[index].exponent == parts[index].own * outer_exponent(parts, operand.group)
+    and parts[index].is_unclear == (operand.is_divisor and not operand.is_last)
 }
 
-// Whether the operand has the exponent that's written at `at`, and knows what follows that.
-spec fn has_ending(text: [u8], operand: Operand, at: Int) -> Bool {
-  exponent_at(text, at) is some(exponent)
-    and (operand.exponent else 1) == exponent.value
-    and (operand.exponent is none) == (exponent.end == at)
-    and operand.end == exponent.end
-    and operand.is_last
-      == (after_spaces(text, operand.end) == text.size
-        or is_at(text, after_spaces(text, operand.end), :close))
+internal spec fn are_parts(parts: [Part], operands: [Operand]) -> Bool {
+  operands.size == parts.size
+    and every index, operand in operands { is_part(parts, index, operand) }
 }
 
-spec fn is_finished(text: [u8], operand: Operand) -> Bool {
-  base_end(text, operand.start) is some(end) and has_ending(text, operand, end)
+internal spec fn outer_exponent(parts: [Part], group: Size?) -> Int {
+  if group is some(open) and open < parts.size { parts[open].exponent } else { 1 }
 }
 
 // Lists the operands in the order that they start.
 internal fn read_operands(text: Str) -> List<Operand> fails ParseError {
   claim if succeeds { is_well_formed(text) and groups_come_first(result) }
+  claim if succeeds { are_parts(parts_of(text), result) }
   claim if fails error {
     if error.problem is :exponent_too_large {
       has_huge_number(text)
+        and if is_well_formed(text) {
+          any part in parts_of(text) { not fits(part.written) }
+        }
     } else {
       error.problem.is_syntax() and not is_well_formed(text)
     }
@@ -71,11 +70,16 @@ internal fn read_operands(text: Str) -> List<Operand> fails ParseError {
 
   var input = Scanner.new(text), operands = List<Operand>(), is_divisor = false
   var group: Size? = none  // The innermost one that's still open.
+  proof first_is_placed(text)
   loop {
     decreases input.rest.size
     invariant input.text == text and groups_come_first(operands)
-    invariant every operand in operands { continues(text, operands, operand.group, operand.start) }
+    invariant is_progress(text, operands)
+    invariant is_innermost(operands, operands.size, group)
     invariant continues(text, operands, group, after_spaces(text, input.position()))
+    invariant if is_well_formed(text) {
+      is_placed(text, operands.size, after_spaces(text, input.position()), is_divisor, group)
+    }
 
     input.skip_spaces()
     start = input.position()
@@ -83,33 +87,38 @@ internal fn read_operands(text: Str) -> List<Operand> fails ParseError {
     symbol = if opens_group { none } else { read_symbol(edit input) }
     var latest: Size = operands.size
     operands.push(Operand { symbol, group, is_divisor, start, end: start })
+    prove is_progress(text, operands)
+    proof inner_is_placed(text, latest, operands[latest])
     if opens_group {
       group = latest
       is_divisor = false
       continue
     }
 
+    proof written_is_in_part(text, latest, operands[latest])
     read_ending(edit input, edit operands[latest])
     while input.peek() == ')' {
       decreases input.rest.size
       invariant input.text == text and groups_come_first(operands)
-      invariant every operand in operands {
-        continues(text, operands, operand.group, operand.start)
-      }
-
       invariant latest < operands.size and operands[latest].group == group
       invariant start < input.position()
       invariant is_finished(text, operands[latest])
+      invariant is_progress(text, operands)
+      invariant is_innermost(operands, operands.size, group)
       invariant input.position() == after_spaces(text, operands[latest].end)
+      invariant if is_well_formed(text) { operands.size == after_part(text, latest) }
 
+      proof next_is_placed(text, latest, operands[latest])
       prove product_end(text, operands[latest].start) == input.position()
       latest = group else fail input.error(:unmatched_parenthesis)
       input.advance()
       prove base_end(text, operands[latest].start) == input.position()
       group = operands[latest].group
+      proof written_is_in_part(text, latest, operands[latest])
       read_ending(edit input, edit operands[latest])
     }
 
+    proof next_is_placed(text, latest, operands[latest])
     if input.rest.is_empty() { break }
     is_divisor = read_join(edit input, operands[latest])
   }
@@ -121,6 +130,11 @@ internal fn read_operands(text: Str) -> List<Operand> fails ParseError {
     fail ParseError { at: operands[open].start, problem: :unmatched_parenthesis }
   }
 
+  prove is_well_formed(text)
+  prove every index, operand in operands { is_part(parts_of(text), index, operand) } by {
+    finished_is_part(text, index, operand)
+  }
+
   operands
 }
 
@@ -130,7 +144,11 @@ fn read_symbol(edit input: Scanner) -> Str? fails ParseError {
 
   claim input.text == old input.text
   claim succeeds == is_at(input.text, start, :symbol)
-  claim if succeeds { input.position() == after_all(input.text, start, :symbol) }
+  claim if succeeds {
+    input.position() == after_all(input.text, start, :symbol)
+      and result == symbol_at(input.text, start)
+  }
+
   claim if fails error { error.problem is :expected_unit }
 
   symbol = input.eat_symbol()
@@ -199,13 +217,25 @@ fn read_join(edit input: Scanner, previous: Operand) -> Bool fails ParseError {
 
 // Returns each operand's own exponent times those of the groups around it. A slash negates
 // just the operand after it.
-internal fn full_exponents(operands: [Operand]) -> List<Int> fails ParseError {
-  proved require groups_come_first(operands)
+internal fn full_exponents(operands: [Operand], parts: ProofOnly<List<Part>>) -> List<Int>
+    fails ParseError {
+  proved require groups_come_first(operands) and are_parts(parts, operands)
+  claim succeeds == exponents_fit(parts)
   claim if succeeds { result.size == operands.size }
+  claim if succeeds {
+    every index, part in parts { result[index] == part.exponent }
+  }
+
   claim if fails error { error.problem is :exponent_too_large }
 
   var exponents = List<Int>()
-  for operand in operands {
+  for index, operand in operands {
+    invariant exponents.size == index
+    invariant every i in 0..index {
+      exponents[i] == parts[i].exponent and fits(parts[i].own) and fits(parts[i].written)
+    }
+
+    prove is_part(parts, index, operand)
     outer = if operand.group is some(group) { exponents[group] } else { 1 }
     sign = if operand.is_divisor { -1 } else { 1 }
     full = (operand.exponent else 1).checked_mul(sign)?.checked_mul(outer)

@@ -6,7 +6,9 @@ must only panic explicitly
 
 import ./division
 import ./factor
-import ./grammar { is_well_formed }
+import ./grammar {
+  Part, exponents_fit, has_huge_number, has_unclear_slash, is_well_formed, parts_of,
+}
 import ./powers
 import ./problem
 import ./symbols
@@ -90,20 +92,23 @@ pub data Term { at: Size, symbol: Text, reading: Reading, exponent: Int }
 
 // Returns a text's symbols in the order that they're written, with none merged or canceled.
 pub fn terms(table: Table, text: Str) -> List<Term> fails ParseError {
-  claim if succeeds { is_well_formed(text) }
-  claim if fails error {
-    if error.problem.is_syntax() { not is_well_formed(text) }
-  }
-
+  claim succeeds == (is_readable(table, text) and not has_unclear_slash(text))
+  claim if succeeds { are_terms_of(table, parts_of(text), result) }
   claim if succeeds {
     every term in result { table.resolve(term.symbol) == term.reading }
   }
 
+  claim if fails error { is_first_fault(table, text, error.problem) }
+
   operands = syntax.read_operands(text)
-  exponents = syntax.full_exponents(operands)
+  exponents = syntax.full_exponents(operands, proof_only(parts_of(text)))
 
   var found = List<Term>()
   for index, operand in operands {
+    invariant are_terms_of(table, parts_of(text)[..index], found)
+    invariant are_known(table, parts_of(text)[..index])
+
+    prove syntax.is_part(parts_of(text), index, operand)
     symbol = operand.symbol else continue
     at = operand.start
     reading = table.resolve(symbol) catch e { fail ParseError { at, problem: :symbol(e) } }
@@ -113,4 +118,39 @@ pub fn terms(table: Table, text: Str) -> List<Term> fails ParseError {
   // This comes last, so that the readings that it offers have no other fault.
   division.check_unambiguous(text, operands)
   found
+}
+
+// There's a term for each symbol, in order, with the exponent that the grammar gives it.
+spec fn are_terms_of(table: Table, parts: [Part], found: [Term]) -> Bool {
+  symbols = parts.filter(part => part.symbol is not none)
+  found.size == symbols.size and every index, term in found {
+    term.at == symbols[index].start
+      and symbols[index].symbol is some(symbol)
+      and term.symbol == symbol
+      and term.exponent == symbols[index].exponent
+      and table.reads_as(term.symbol, term.reading)
+  }
+}
+
+spec fn are_known(table: Table, parts: [Part]) -> Bool {
+  every part in parts {
+    if part.symbol is some(symbol) { table.can_read(symbol) }
+  }
+}
+
+// Whether the text has no fault, except perhaps an unclear slash.
+pub spec fn is_readable(table: Table, text: [u8]) -> Bool {
+  is_well_formed(text) and exponents_fit(parts_of(text)) and are_known(table, parts_of(text))
+}
+
+// Whether the text has this kind of fault, and none of a kind that's reported before it.
+pub spec fn is_first_fault(table: Table, text: [u8], problem: Problem) -> Bool {
+  parts = parts_of(text)
+  if not is_well_formed(text) {
+    return problem.is_syntax() or (problem is :exponent_too_large and has_huge_number(text))
+  }
+
+  if not exponents_fit(parts) { return problem is :exponent_too_large }
+  if not are_known(table, parts) { return problem is :symbol(_) }
+  has_unclear_slash(text) and problem is :ambiguous_division(_)
 }
