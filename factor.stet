@@ -1,6 +1,7 @@
 // The exact number that a product's prefixes come to.
 
 import big
+import ./grammar { fits }
 import ./notation { superscript }
 import ./powers { Overflow, Powers }
 
@@ -57,13 +58,32 @@ pub fn Factor.exponent_of(self, prime: u32) -> Int { @primes.exponent_of(prime) 
 
 // Multiplies this factor by `other` to the power `exponent`. A failure leaves it partly multiplied.
 internal fn Factor.multiply(edit self, other: Factor, exponent: Int) fails Overflow {
+  claim succeeds == every prime: u32 {
+    fits(other.exponent_of(prime) * exponent)
+      and fits((old self).exponent_of(prime) + other.exponent_of(prime) * exponent)
+  }
+
   claim if succeeds {
     every prime: u32 {
       @exponent_of(prime) == (old self).exponent_of(prime) + other.exponent_of(prime) * exponent
     }
   }
 
-  for power in other.primes.list {
+  for index, power in other.primes.list {
+    invariant every prime: u32 {
+      @exponent_of(prime)
+        == (old self).exponent_of(prime)
+          + if other.primes.list[..index].any(done => done.base == prime) {
+            other.exponent_of(prime) * exponent
+          } else {
+            0
+          }
+    }
+
+    invariant every i in 0..index { fits(other.primes.list[i].exponent * exponent) }
+
+    prove other.exponent_of(power.base) == power.exponent
+    prove @exponent_of(power.base) == (old self).exponent_of(power.base)
     @primes.multiply(power.base, power.exponent.checked_mul(exponent) else fail Overflow {})
   }
 }

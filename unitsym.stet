@@ -7,7 +7,7 @@ must only panic explicitly
 import ./division
 import ./factor
 import ./grammar {
-  Part, exponents_fit, has_huge_number, has_unclear_slash, is_well_formed, parts_of,
+  Part, exponents_fit, fits, has_huge_number, has_unclear_slash, is_well_formed, parts_of,
 }
 import ./powers
 import ./problem
@@ -51,6 +51,15 @@ pub fn parse(table: Table, text: Str) -> Product fails ParseError {
     terms(table, text) returns found and is_product_of(table, found, result)
   }
 
+  claim if terms(table, text) fails error { fails error }
+  claim if terms(table, text) returns found {
+    if totals_fit(table, found) {
+      succeeds
+    } else {
+      fails ParseError { problem: :exponent_too_large, .. }
+    }
+  }
+
   claim terminates
 
   product_of(table, terms(table, text))
@@ -58,15 +67,19 @@ pub fn parse(table: Table, text: Str) -> Product fails ParseError {
 
 fn product_of(table: Table, found: [Term]) -> Product fails ParseError {
   claim if succeeds { is_product_of(table, found, result) }
+  claim succeeds == totals_fit(table, found)
+  claim if fails error { error.problem is :exponent_too_large }
 
   var product = Product { factor: Factor.one(), units: Powers.new() }
   for index, term in found {
     invariant is_product_of(table, found[..index], product)
+    invariant every i in 0..index { last_step_fits(table, found[..i + 1]) }
 
     {
       product.units.multiply(term.reading.unit, term.exponent)
       product.factor.multiply(table.factor_of(term.reading), term.exponent)
     } catch _ {
+      prove not last_step_fits(table, found[..index + 1])
       fail ParseError { at: term.at, problem: :exponent_too_large }
     }
   }
@@ -76,14 +89,31 @@ fn product_of(table: Table, found: [Term]) -> Product fails ParseError {
 
 // Each unit's exponents are added up, and each prefix is raised to the exponent of its unit.
 pub spec fn is_product_of(table: Table, found: [Term], product: Product) -> Bool {
-  (every unit: Text {
-    product.units.exponent_of(unit)
-      == found.sum(term => if term.reading.unit == unit { term.exponent } else { 0 })
-  })
+  (every unit: Text { product.units.exponent_of(unit) == unit_total(found, unit) })
     and every prime: u32 {
-      product.factor.exponent_of(prime)
-        == found.sum(term => table.prime_exponent(term.reading, prime) * term.exponent)
+      product.factor.exponent_of(prime) == prime_total(table, found, prime)
     }
+}
+
+pub spec fn unit_total(found: [Term], unit: Str) -> Int {
+  found.sum(term => if term.reading.unit == unit { term.exponent } else { 0 })
+}
+
+pub spec fn prime_total(table: Table, found: [Term], prime: u32) -> Int {
+  found.sum(term => table.prime_exponent(term.reading, prime) * term.exponent)
+}
+
+// Whether every exponent stays inside 64 bits as the terms are multiplied, from left to right.
+pub spec fn totals_fit(table: Table, found: [Term]) -> Bool {
+  every i in 0..found.size { last_step_fits(table, found[..i + 1]) }
+}
+
+spec fn last_step_fits(table: Table, found: [Term]) -> Bool {
+  last = found.last() else return true
+  fits(unit_total(found, last.reading.unit)) and every prime: u32 {
+    fits(table.prime_exponent(last.reading, prime) * last.exponent)
+      and fits(prime_total(table, found, prime))
+  }
 }
 
 // One symbol of a text, which starts at byte `at`. Its exponent takes in those of the parentheses
