@@ -4,10 +4,12 @@ import big
 import ./grammar { fits }
 import ./notation { superscript }
 import ./powers { Overflow, Powers }
+import ./primes { is_prime, multiplicity, prime_factors }
 
 // A positive rational number, held as powers of primes. So equal numbers are `==` whatever bases
 // they came from, and a huge exponent takes no more time or memory than a small one.
 pub type Factor { pub readonly primes: Powers<u32> }
+  claim every power in @primes.list { is_prime(power.base) }
 
 pub type PrefixBase = u32 where it >= 2
 
@@ -32,26 +34,23 @@ pub fn Factor.one() -> Factor {
 
 // Returns `base` to the power `exponent`.
 pub fn Factor.power(base: PrefixBase, exponent: i32) -> Factor {
+  claim every prime: u32 {
+    result.exponent_of(prime) == multiplicity(prime, base) * exponent
+  }
+
+  claim never panics
+
   var primes = Powers<u32>.new()
-  for prime in prime_factors(base) {
+  factors = prime_factors(base)
+  for index, prime in factors {
+    invariant every each: u32 {
+      primes.exponent_of(each) == factors[..index].count_of(each) * exponent
+    }
+
     primes.multiply(prime, exponent) catch _ { panic("32 exponents of 32 bits fit in an Int") }
   }
 
   Factor { primes }
-}
-
-// Lists each prime as many times as it divides the number.
-fn prime_factors(number: PrefixBase) -> List<u32> {
-  var primes = List<u32>(), rest = Int(number)
-  for divisor in 2..=rest.isqrt() {
-    while rest % divisor == 0 {
-      primes.push(u32(divisor))
-      rest /= divisor
-    }
-  }
-
-  if rest > 1 { primes.push(u32(rest)) }
-  primes
 }
 
 pub fn Factor.exponent_of(self, prime: u32) -> Int { @primes.exponent_of(prime) }
@@ -90,6 +89,12 @@ internal fn Factor.multiply(edit self, other: Factor, exponent: Int) fails Overf
 
 // Returns n if the factor is exactly 10ⁿ, as it is whenever all the prefixes are decimal.
 pub fn Factor.power_of_ten(self) -> Int? {
+  claim every n: Int {
+    (result == n) == every prime: u32 {
+      @exponent_of(prime) == if prime is 2 | 5 { n } else { 0 }
+    }
+  }
+
   twos = @exponent_of(2)
   is_decimal = @exponent_of(5) == twos and @primes.list.all(power => power.base is 2 | 5)
   if is_decimal { twos } else { none }

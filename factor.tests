@@ -12,15 +12,6 @@ test "equal numbers are equal factors, whatever their bases" {
   expect Factor.power(7, 0) == Factor.one()
 }
 
-test prime_factors {
-  2             => [2]
-  49            => [7, 7]
-  60            => [2, 2, 3, 5]
-  4_293_001_441 => [65_521, 65_521]
-  4_294_967_291 => [4_294_967_291]
-  4_294_967_295 => [3, 5, 17, 257, 65_537]
-}
-
 test "only a power of ten has one" {
   expect Factor.power(100, -3).power_of_ten() == -6
   expect Factor.one().power_of_ten() == 0

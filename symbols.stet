@@ -3,6 +3,7 @@
 import ./factor { PrefixBase, Factor }
 import ./grammar { is_symbol }
 import ./notation { is_symbol_char }
+import ./primes { multiplicity }
 
 // A prefix stands for `base` to the power `exponent`.
 pub data Prefix { symbol: Text, exponent: i32, base: PrefixBase = 10 }
@@ -77,6 +78,16 @@ pub fn Table.new(units: [Unit], prefixes: [Prefix]) -> Table fails TableError {
   claim if succeeds {
     every prefix in prefixes {
       result.prefixes.get(prefix.symbol) == Factor.power(prefix.base, prefix.exponent)
+    }
+  }
+
+  // A prefix is worth its base to the power of its exponent.
+  claim if succeeds {
+    every prefix in prefixes {
+      every prime: u32 {
+        result.prefixes.get(prefix.symbol)?.exponent_of(prime)
+          == multiplicity(prime, prefix.base) * prefix.exponent
+      }
     }
   }
 
