@@ -1,9 +1,11 @@
 // The exact number that a product's prefixes come to.
 
+part proofs/factor
+
 import big
 import ./grammar { fits }
 import ./notation { superscript }
-import ./powers { Overflow, Powers }
+import ./powers { Overflow, Power, Powers }
 import ./primes { is_prime, multiplicity, prime_factors }
 
 // A positive rational number, held as powers of primes. So equal numbers are `==` whatever bases
@@ -102,17 +104,51 @@ pub fn Factor.power_of_ten(self) -> Int? {
 
 // Fails if the numerator or the denominator would have more than `max_bits` bits.
 pub fn Factor.fraction(self, max_bits: Size = default_max_bits) -> Fraction fails TooLarge {
+  claim if succeeds {
+    result.numerator.value() == @numerator() and result.denominator.value() == @denominator()
+  }
+
+  claim succeeds
+    == (@numerator() < big.power(2, max_bits) and @denominator() < big.power(2, max_bits))
+
+  if max_bits == 0 { fail TooLarge { max_bits } }  // Even 1 takes a bit.
+
   var numerator = big.Nat.from_u64(1), denominator = big.Nat.from_u64(1)
-  for power in @primes.list {
+  for index, power in @primes.list {
+    invariant numerator.value() == side_of(@primes.list[..index], 1)
+    invariant denominator.value() == side_of(@primes.list[..index], -1)
+    invariant numerator.value() < big.power(2, max_bits)
+      and denominator.value() < big.power(2, max_bits)
+
+    spec sign = if power.exponent > 0 { 1 } else { -1 }
+    prove side_of(@primes.list[..index + 1], sign)
+      == side_of(@primes.list[..index], sign) * big.power(power.base, power.exponent * sign)
+    prove side_of(@primes.list[..index + 1], -sign) == side_of(@primes.list[..index], -sign)
+    proof side_grows(@primes.list, index + 1, sign)
+    proof power_grows(power.base, power.exponent * sign, max_bits)
+
     // Each multiplication by the prime adds at least one bit.
     if not (-max_bits <= power.exponent <= max_bits) { fail TooLarge { max_bits } }
 
     edit side = if power.exponent > 0 { numerator } else { denominator }
     side = side.mul(big.Nat.from_u64(power.base).pow(power.exponent.abs()))
+    prove side.value() == side_of(@primes.list[..index + 1], sign)
+    proof power_grows(2, max_bits, side.bit_length())
+    proof power_grows(2, side.bit_length() - 1, max_bits)
     if side.bit_length() > max_bits { fail TooLarge { max_bits } }
   }
 
   Fraction { numerator, denominator }
+}
+
+pub spec fn Factor.numerator(self) -> Int { side_of(@primes.list, 1) }
+
+pub spec fn Factor.denominator(self) -> Int { side_of(@primes.list, -1) }
+
+// Multiplies out the powers whose exponents have this sign. For the others, `big.power` gives 1.
+spec fn side_of(powers: [Power<u32>], sign: Int) -> Int {
+  last = powers.last() else return 1
+  side_of(powers[..powers.size - 1], sign) * big.power(last.base, last.exponent * sign)
 }
 
 // Returns the nearest float, or none if that would be infinite or 0.

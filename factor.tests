@@ -45,6 +45,11 @@ test "a fraction is refused just when it passes max_bits" {
   expect "{TooLarge { max_bits: 9 }}" == "the factor needs more than max_bits, which is 9"
 }
 
+test "even a factor of 1 needs a bit" {
+  expect Factor.one().fraction(max_bits: 1) succeeds
+  expect Factor.one().fraction(max_bits: 0) fails TooLarge { max_bits: 0 }
+}
+
 test "a float is the nearest one, and is never infinite or 0" {
   expect Factor.power(10, -3).fraction().to_float() == 0.001
   expect Factor.power(10, 23).fraction().to_float() == 1e23
