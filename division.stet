@@ -3,7 +3,7 @@
 import ./notation { is_symbol_char }
 import ./problem { DivisionReadings, ParseError }
 import ./scanner { Scanner }
-import ./syntax { Operand }
+import ./syntax { Operand, are_between_chars }
 
 // From the start of a group's first operand to the end of its last.
 data Span { start: Size, end: Size }
@@ -12,6 +12,8 @@ data Insertion { at: Size, text: Str }
 
 // Fails at the first divisor that isn't the last operand of its group.
 internal fn check_unambiguous(text: Str, operands: [Operand]) fails ParseError {
+  proved require are_between_chars(text, operands)
+  claim never panics
   claim fails == operands.any(operand => operand.is_divisor and not operand.is_last)
   claim if fails error { error.problem is :ambiguous_division(_) }
 
@@ -38,6 +40,10 @@ internal fn check_unambiguous(text: Str, operands: [Operand]) fails ParseError {
 
 fn group_spans(operands: [Operand]) -> Map<Size?, Span> {
   claim every operand in operands { result.has(operand.group) }
+  claim every _, span in result {
+    operands.any(operand => operand.start == span.start)
+      and operands.any(operand => operand.end == span.end)
+  }
 
   var spans = Map<Size?, Span>()
   for operand in operands {
@@ -54,6 +60,9 @@ fn closing_before(rest: Str) -> Str {
 }
 
 fn inserted(text: Str, insertions: [Insertion]) -> Text {
+  proved require every insertion in insertions { text.is_boundary(insertion.at) }
+  claim never panics
+
   var written = "", done: Size = 0
   for insertion in insertions.sorted_by(each => each.at) {
     written.add(between(text, done, insertion.at))
@@ -66,5 +75,8 @@ fn inserted(text: Str, insertions: [Insertion]) -> Text {
 }
 
 fn between(text: Str, start: Size, end: Size) -> Str {
+  proved require start <= end and text.is_boundary(start) and text.is_boundary(end)
+  claim never panics
+
   text.slice(start, end) else panic("operands start and end between the characters of their text")
 }

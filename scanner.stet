@@ -13,7 +13,11 @@ internal type Scanner { pub readonly text: Str, pub readonly rest: Str }
 
 internal fn Scanner.new(text: Str) -> Scanner { Scanner { text, rest: text } }
 
-internal fn Scanner.position(self) -> Size { @text.size - @rest.size }
+internal fn Scanner.position(self) -> Size {
+  claim result == @text.size - @rest.size and @text.is_boundary(result)
+
+  @text.size - @rest.size
+}
 
 internal fn Scanner.error(self, take problem: Problem) -> ParseError {
   ParseError { at: @position(), problem }

@@ -91,6 +91,7 @@ pub fn Table.new(units: [Unit], prefixes: [Prefix]) -> Table fails TableError {
     }
   }
 
+  claim never panics
   claim terminates
 
   var factors = Map<Text, Factor>()
@@ -141,6 +142,8 @@ pub fn Table.accepts(self, unit: Str, prefix: Str) -> Bool {
 
 // Returns what a reading's prefix stands for, which is 1 if it has none.
 internal fn Table.factor_of(self, reading: Reading) -> Factor {
+  proved require if reading.prefix is some(prefix) { @accepts(reading.unit, prefix) }
+  claim never panics
   claim every prime: u32 { result.exponent_of(prime) == @prime_exponent(reading, prime) }
 
   prefix = reading.prefix else return Factor.one()

@@ -31,6 +31,12 @@ internal spec fn groups_come_first(operands: [Operand]) -> Bool {
   }
 }
 
+internal spec fn are_between_chars(text: [u8], operands: [Operand]) -> Bool {
+  every operand in operands {
+    text.is_boundary(operand.start) and text.is_boundary(operand.end)
+  }
+}
+
 // Whether the operand at `index` says what the grammar's part at that index does.
 internal spec fn is_part(parts: [Part], index: Int, operand: Operand) -> Bool {
   0 <= index < parts.size
@@ -54,7 +60,10 @@ internal spec fn outer_exponent(parts: [Part], group: Size?) -> Int {
 // Lists the operands in the order that they start.
 internal fn read_operands(text: Str) -> List<Operand> fails ParseError {
   claim if succeeds { is_well_formed(text) and groups_come_first(result) }
-  claim if succeeds { are_parts(parts_of(text), result) }
+  claim if succeeds {
+    are_parts(parts_of(text), result) and are_between_chars(text, result)
+  }
+
   claim if fails error {
     if error.problem is :exponent_too_large {
       has_huge_number(text)
@@ -90,6 +99,7 @@ internal fn read_operands(text: Str) -> List<Operand> fails ParseError {
     prove is_progress(text, operands)
     proof inner_is_placed(text, latest, operands[latest])
     if opens_group {
+      prove if is_well_formed(text) { product_end(text, inside(text, start)) is not none }
       group = latest
       is_divisor = false
       continue
@@ -121,6 +131,9 @@ internal fn read_operands(text: Str) -> List<Operand> fails ParseError {
     proof next_is_placed(text, latest, operands[latest])
     if input.rest.is_empty() { break }
     is_divisor = read_join(edit input, operands[latest])
+    proof product_goes_on(text, operands[latest])
+    prove product_end(text, after_spaces(text, input.position()))
+      == product_end(text, operands[latest].start)
   }
 
   if group is some(open) {
@@ -131,7 +144,11 @@ internal fn read_operands(text: Str) -> List<Operand> fails ParseError {
   }
 
   prove is_well_formed(text)
-  prove every index, operand in operands { is_part(parts_of(text), index, operand) } by {
+  prove every index, operand in operands {
+    is_part(parts_of(text), index, operand)
+      and text.is_boundary(operand.start)
+      and text.is_boundary(operand.end)
+  } by {
     finished_is_part(text, index, operand)
   }
 

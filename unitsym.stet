@@ -60,12 +60,14 @@ pub fn parse(table: Table, text: Str) -> Product fails ParseError {
     }
   }
 
+  claim never panics
   claim terminates
 
   product_of(table, terms(table, text))
 }
 
 fn product_of(table: Table, found: [Term]) -> Product fails ParseError {
+  proved require every term in found { table.is_reading(term.symbol, term.reading) }
   claim if succeeds { is_product_of(table, found, result) }
   claim succeeds == totals_fit(table, found)
   claim if fails error { error.problem is :exponent_too_large }
@@ -129,6 +131,8 @@ pub fn terms(table: Table, text: Str) -> List<Term> fails ParseError {
   }
 
   claim if fails error { is_first_fault(table, text, error.problem) }
+  claim never panics
+  claim terminates
 
   operands = syntax.read_operands(text)
   exponents = syntax.full_exponents(operands, proof_only(parts_of(text)))

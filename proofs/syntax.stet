@@ -20,6 +20,7 @@ spec fn has_ending(text: [u8], operand: Operand, at: Int) -> Bool {
     and (operand.exponent else 1) == exponent.value
     and (operand.exponent is none) == (exponent.end == at)
     and operand.end == exponent.end
+    and text.is_boundary(operand.end)
     and operand.is_last
       == (after_spaces(text, operand.end) == text.size
         or is_at(text, after_spaces(text, operand.end), :close))
@@ -27,6 +28,14 @@ spec fn has_ending(text: [u8], operand: Operand, at: Int) -> Bool {
 
 spec fn is_finished(text: [u8], operand: Operand) -> Bool {
   base_end(text, operand.start) is some(end) and has_ending(text, operand, end)
+}
+
+proof fn product_goes_on(text: [u8], operand: Operand) {
+  require is_finished(text, operand)
+  claim if join_at(text, operand.end, operand.exponent is not none) is some(join)
+      and not join.is_last {
+    product_end(text, join.next) == product_end(text, operand.start)
+  }
 }
 
 // The index after the last part that's inside the one at `index`.
@@ -80,7 +89,7 @@ proof fn next_is_placed(text: [u8], index: Size, operand: Operand) {
 proof fn finished_is_part(text: [u8], index: Size, operand: Operand) {
   require is_finished(text, operand), operand.symbol == symbol_at(text, operand.start)
   claim if is_placed(text, index, operand.start, operand.is_divisor, operand.group) {
-    is_part(parts_of(text), index, operand)
+    is_part(parts_of(text), index, operand) and text.is_boundary(operand.start)
   }
 }
 
