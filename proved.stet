@@ -1,7 +1,66 @@
-// Laws about more than one value. This file is only here for its proofs.
+// Laws that span several calls. This file is only here for its proofs.
 
+part proofs/laws
+
+import big
+import ./factor { Factor }
+import ./grammar {
+  Kind, Part, digit_value, number_at, after_all, after_char, after_spaces, base_end, char_at,
+  digits_at, exponent_at, has_unclear_slash, inside, is_at, is_well_formed, join_at, parts_from,
+  parts_of, product_end,
+}
 import ./powers { Powers }
-import ./unitsym { Product }
+import ./primes { is_prime, multiplicity }
+import ./unitsym { Prefix, Product, Reading, Table, Unit, parse, terms }
+
+// The first two are worded without grammar.stet, so a mistake there would show here.
+
+// No text is ever read that has something like `/b c`, `/b*c` or `/b/c` anywhere in it.
+pub proof fn slash_is_never_guessed(table: Table, text: Str, slash: Size, gap: Size) {
+  require slash + 1 < gap < text.size - 1
+  require text[slash] == '/', every i in slash + 1..gap { text[i].is_letter() }
+  require text[gap] is ' ' | '*' | '/', text[gap + 1].is_letter()
+
+  claim not (parse(table, text) succeeds)
+
+  letters_are_a_symbol(text, slash + 1, gap)
+  ascii_char(text, slash)
+  ascii_char(text, slash + 1)
+  ascii_char(text, gap)
+  ascii_char(text, gap + 1)
+  prove base_end(text, slash + 1) == gap
+  prove after_spaces(text, gap) == if text[gap] == ' ' { gap + 1 } else { gap }
+  prove is_unclear_slash(text, slash)
+  if is_well_formed(text) {
+    run_has_no_slash(text, 0, :space, slash)
+    slash_is_found(text, after_spaces(text, 0), false, 1, slash)
+    prove has_unclear_slash(text)
+  }
+}
+
+// A square kilometer is exactly one million square meters, whatever else the table has.
+pub proof fn square_kilometer(units: [Unit], prefixes: [Prefix], table: Table) {
+  require Table.new(units, prefixes) returns made and identical(made, table)
+  require prefixes.has(Prefix { symbol: "k", exponent: 3 })
+  require table.accepts("m", "k"), not table.has_unit("km")
+
+  claim parse(table, "km²") returns area
+    and (every unit: Text {
+      area.units.exponent_of(unit) == if unit == "m" { 2 } else { 0 }
+    })
+    and area.factor.power_of_ten() == 6
+    and area.factor.numerator() == 1_000_000
+    and area.factor.denominator() == 1
+
+  primes_of_ten()
+  prove every prime: u32 {
+    table.prime_exponent(Reading { prefix: "k", unit: "m" }, prime)
+      == if prime is 2 | 5 { 3 } else { 0 }
+  }
+
+  terms_of_square_kilometer(table)
+  if parse(table, "km²") returns area { million(area.factor) }
+}
 
 // A product has only one form, so two that have the same exponents are `==`.
 pub proof fn product_is_canonical(a: Product, b: Product) {
