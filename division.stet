@@ -15,7 +15,12 @@ internal fn check_unambiguous(text: Str, operands: [Operand]) fails ParseError {
   proved require are_between_chars(text, operands)
   claim never panics
   claim fails == operands.any(operand => operand.is_divisor and not operand.is_last)
-  claim if fails error { error.problem is :ambiguous_division(_) }
+  claim if fails error {
+    error.problem is :ambiguous_division(_)
+      and operands.any(
+        operand => operand.start == error.at and operand.is_divisor and not operand.is_last
+      )
+  }
 
   unclear = operands.filter(operand => operand.is_divisor and not operand.is_last)
   first = unclear.first() else return

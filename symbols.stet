@@ -167,6 +167,7 @@ pub fn Table.resolve(self, symbol: Str) -> Reading fails SymbolError {
     }
   }
 
+  claim if fails :unknown(named) | :ambiguous(named, _) { named == symbol }
   claim if fails :unknown(_) {
     every reading: Reading { not @is_reading(symbol, reading) }
   }

@@ -131,6 +131,7 @@ pub fn terms(table: Table, text: Str) -> List<Term> fails ParseError {
   }
 
   claim if fails error { is_first_fault(table, text, error.problem) }
+  claim if fails error { points_at_fault(table, parts_of(text), error) }
   claim never panics
   claim terminates
 
@@ -187,4 +188,16 @@ pub spec fn is_first_fault(table: Table, text: [u8], problem: Problem) -> Bool {
   if not exponents_fit(parts) { return problem is :exponent_too_large }
   if not are_known(table, parts) { return problem is :symbol(_) }
   has_unclear_slash(text) and problem is :ambiguous_division(_)
+}
+
+// A refusal of a symbol or a divisor has the position of one that's at fault.
+spec fn points_at_fault(table: Table, parts: [Part], error: ParseError) -> Bool {
+  match error.problem {
+    :symbol(:unknown(symbol)) | :symbol(:ambiguous(symbol, _)) => not table.can_read(symbol)
+      and any part in parts {
+        part.start == error.at and part.symbol is some(written) and written == symbol
+      }
+    :ambiguous_division(_) => any part in parts { part.start == error.at and part.is_unclear }
+    else => true
+  }
 }

@@ -159,6 +159,9 @@ fn value_of(table: Table, text: Str) -> Value {
   }
 }
 
+// A reading may add only parentheses and spaces.
+fn bare(text: Str) -> Text { text.replace("(", "").replace(")", "").replace(" ", "") }
+
 fn expect_agreement(table: Table, text: Str) {
   value = value_of(table, text) catch e {
     expect model(text, :strict) is none
@@ -166,6 +169,7 @@ fn expect_agreement(table: Table, text: Str) {
     if e.problem is :ambiguous_division(readings) {
       expect value_of(table, readings.narrow) == model(text, :narrow)
       expect value_of(table, readings.wide) == model(text, :wide)
+      expect bare(readings.narrow) == bare(text) and bare(readings.wide) == bare(text)
     }
 
     return
