@@ -121,9 +121,6 @@ pub fn Factor.fraction(self, max_bits: Size = default_max_bits) -> Fraction fail
       and denominator.value() < big.power(2, max_bits)
 
     spec sign = if power.exponent > 0 { 1 } else { -1 }
-    prove side_of(@primes.list[..index + 1], sign)
-      == side_of(@primes.list[..index], sign) * big.power(power.base, power.exponent * sign)
-    prove side_of(@primes.list[..index + 1], -sign) == side_of(@primes.list[..index], -sign)
     proof side_grows(@primes.list, index + 1, sign)
     proof power_grows(power.base, power.exponent * sign, max_bits)
 
@@ -132,7 +129,6 @@ pub fn Factor.fraction(self, max_bits: Size = default_max_bits) -> Fraction fail
 
     edit side = if power.exponent > 0 { numerator } else { denominator }
     side = side.mul(big.Nat.from_u64(power.base).pow(power.exponent.abs()))
-    prove side.value() == side_of(@primes.list[..index + 1], sign)
     proof power_grows(2, max_bits, side.bit_length())
     proof power_grows(2, side.bit_length() - 1, max_bits)
     if side.bit_length() > max_bits { fail TooLarge { max_bits } }

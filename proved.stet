@@ -24,17 +24,10 @@ pub proof fn slash_is_never_guessed(table: Table, text: Str, slash: Size, gap: S
   claim not (parse(table, text) succeeds)
 
   letters_are_a_symbol(text, slash + 1, gap)
-  ascii_char(text, slash)
-  ascii_char(text, slash + 1)
-  ascii_char(text, gap)
-  ascii_char(text, gap + 1)
-  prove base_end(text, slash + 1) == gap
   prove after_spaces(text, gap) == if text[gap] == ' ' { gap + 1 } else { gap }
-  prove is_unclear_slash(text, slash)
   if is_well_formed(text) {
     run_has_no_slash(text, 0, :space, slash)
     slash_is_found(text, after_spaces(text, 0), false, 1, slash)
-    prove has_unclear_slash(text)
   }
 }
 

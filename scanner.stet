@@ -49,7 +49,6 @@ internal fn Scanner.skip_spaces(edit self) {
 
   while @eat(c => c.is_space()) {
     decreases @rest.size
-    invariant @text == old @text
     invariant after_all(@text, @position(), :space)
       == after_all(@text, (old self).position(), :space)
   }
@@ -63,7 +62,6 @@ internal fn Scanner.eat_symbol(edit self) -> Str {
   from = @rest
   while @eat(is_symbol_char) {
     decreases @rest.size
-    invariant @text == old @text and @rest.size <= from.size
     invariant after_all(@text, @position(), :symbol)
       == after_all(@text, (old self).position(), :symbol)
   }
@@ -112,7 +110,6 @@ fn Scanner.signed_number(edit self, is_raised: Bool) -> Int fails ParseError {
   var value = 0
   while @peek() is some(c) and exponent_digit(c, is_raised) is some(digit) {
     decreases @rest.size
-    invariant @text == old @text and first <= @position()
     invariant if is_minus { value <= 0 } else { value >= 0 }
     invariant digits_at(@text, @position(), is_raised, if is_minus { -value } else { value })
       == digits_at(@text, first, is_raised, 0)

@@ -102,7 +102,12 @@ pub fn Table.new(units: [Unit], prefixes: [Prefix]) -> Table fails TableError {
   }
 
   var accepted = Map<Text, Accepts>()
-  for unit in units {
+  for index, unit in units {
+    // The proof is found without this, but only by a long search.
+    invariant every symbol: Text {
+      accepted.has(symbol) == units[..index].any(done => done.symbol == symbol)
+    }
+
     // `1` is the empty product, as in `1/s`.
     if not is_writable(unit.symbol) or unit.symbol == "1" { fail :unwritable_symbol(unit.symbol) }
     if accepted.has(unit.symbol) { fail :duplicate_unit(unit.symbol) }

@@ -252,7 +252,6 @@ internal fn full_exponents(operands: [Operand], parts: ProofOnly<List<Part>>) ->
       exponents[i] == parts[i].exponent and fits(parts[i].own) and fits(parts[i].written)
     }
 
-    prove is_part(parts, index, operand)
     outer = if operand.group is some(group) { exponents[group] } else { 1 }
     sign = if operand.is_divisor { -1 } else { 1 }
     full = (operand.exponent else 1).checked_mul(sign)?.checked_mul(outer)

@@ -141,9 +141,7 @@ pub fn terms(table: Table, text: Str) -> List<Term> fails ParseError {
   var found = List<Term>()
   for index, operand in operands {
     invariant are_terms_of(table, parts_of(text)[..index], found)
-    invariant are_known(table, parts_of(text)[..index])
 
-    prove syntax.is_part(parts_of(text), index, operand)
     symbol = operand.symbol else continue
     at = operand.start
     reading = table.resolve(symbol) catch e { fail ParseError { at, problem: :symbol(e) } }

@@ -2,18 +2,12 @@
 
 part of proved
 
-proof fn ascii_char(text: [u8], at: Int) {
-  require 0 <= at < text.size, text[at] < 128
-  claim char_at(text, at) == Char(text[at]) and after_char(text, at) == at + 1
-}
-
 proof fn letters_are_a_symbol(text: [u8], start: Int, end: Int) {
   require 0 <= start <= end < text.size
   require every i in start..end { text[i].is_letter() }, text[end] is ' ' | '*' | '/'
   decreases end - start
   claim after_all(text, start, :symbol) == end
 
-  ascii_char(text, start)
   if start < end { letters_are_a_symbol(text, start + 1, end) }
 }
 
@@ -41,7 +35,6 @@ proof fn run_has_no_slash(text: [u8], at: Int, kind: Kind, slash: Int) {
   decreases text.size - at
   claim after_all(text, at, kind) <= slash
 
-  char_has_no_slash(text, at, slash)
   if is_at(text, at, kind) { run_has_no_slash(text, after_char(text, at), kind, slash) }
 }
 
@@ -50,7 +43,6 @@ proof fn digits_have_no_slash(text: [u8], at: Int, is_raised: Bool, so_far: Int,
   decreases text.size - at
   claim digits_at(text, at, is_raised, so_far).end <= slash
 
-  char_has_no_slash(text, at, slash)
   if char_at(text, at) is some(c) and digit_value(c, is_raised) is some(digit) {
     digits_have_no_slash(text, after_char(text, at), is_raised, so_far * 10 + digit, slash)
   }
@@ -60,7 +52,6 @@ proof fn number_has_no_slash(text: [u8], at: Int, is_raised: Bool, slash: Int) {
   require 0 <= slash < text.size, text[slash] == '/', at <= slash
   claim if number_at(text, at, is_raised) is some(number) { number.end <= slash }
 
-  char_has_no_slash(text, at, slash)
   digits_have_no_slash(text, at, is_raised, 0, slash)
   if at < slash {
     digits_have_no_slash(text, after_char(text, at), is_raised, 0, slash)
@@ -71,7 +62,6 @@ proof fn exponent_has_no_slash(text: [u8], at: Int, slash: Int) {
   require 0 <= slash < text.size, text[slash] == '/', at <= slash
   claim if exponent_at(text, at) is some(exponent) { exponent.end <= slash }
 
-  char_has_no_slash(text, at, slash)
   number_has_no_slash(text, at, true, slash)
   if at < slash {
     number_has_no_slash(text, after_char(text, at), false, slash)
@@ -87,7 +77,6 @@ proof fn join_stops_at_slash(text: [u8], end: Int, has_exponent: Bool, slash: In
 
   at = after_spaces(text, end)
   run_has_no_slash(text, end, :space, slash)
-  char_has_no_slash(text, at, slash)
   if at < slash { run_has_no_slash(text, after_char(text, at), :space, slash) }
 }
 
@@ -102,9 +91,7 @@ proof fn slash_is_found(text: [u8], at: Int, is_divisor: Bool, outer: Int, slash
       and exponent_at(text, end) is some(written)
       and join_at(text, written.end, written.end > end) is some(join) {
     run_has_no_slash(text, at, :symbol, slash)
-    char_has_no_slash(text, at, slash)
     if slash < end {
-      prove is_at(text, at, :open)
       run_has_no_slash(text, after_char(text, at), :space, slash)
       if product_end(text, inside(text, at)) is some(close) and close <= slash {
         char_has_no_slash(text, close, slash)
@@ -115,7 +102,6 @@ proof fn slash_is_found(text: [u8], at: Int, is_divisor: Bool, outer: Int, slash
     } else {
       exponent_has_no_slash(text, end, slash)
       join_stops_at_slash(text, written.end, written.end > end, slash)
-      prove not join.is_last
       if join.next <= slash {
         slash_is_found(text, join.next, join.is_slash, outer, slash)
       } else {
@@ -130,14 +116,6 @@ proof fn primes_of_ten() {
   claim every prime: u32 {
     multiplicity(prime, 10) == if prime is 2 | 5 { 1 } else { 0 }
   }
-
-  prove is_prime(2) and is_prime(5) and not is_prime(10)
-  prove multiplicity(2, 10) == 1 and multiplicity(5, 10) == 1
-  prove every n in 2..11 {
-    if 10 % n == 0 { n is 2 | 5 | 10 }
-  } by {
-    cases n
-  }
 }
 
 proof fn terms_of_square_kilometer(table: Table) {
@@ -151,21 +129,10 @@ proof fn terms_of_square_kilometer(table: Table) {
     and found[0].exponent == 2
 
   text = "km²"
-  prove char_at(text, 0) == 'k'
-    and char_at(text, 1) == 'm'
-    and char_at(text, 2) == '²'
-    and char_at(text, 4) is none
-  prove after_all(text, 0, :symbol) == 2 by { unfold after_all(text, 0, :symbol) 3 }
-  prove base_end(text, 0) == 2
   prove exponent_at(text, 2) is some(exponent) and exponent.value == 2 and exponent.end == 4
   prove product_end(text, 0) == 4 and is_well_formed(text)
   prove parts_of(text)
     == [Part { start: 0, symbol: "km", written: 2, own: 2, exponent: 2, is_unclear: false }]
-  prove every other: Reading {
-    if table.is_reading("km", other) { other == Reading { prefix: "k", unit: "m" } }
-  } by {
-    if other.prefix is some(prefix) { cases prefix.size == 0, prefix.size == 1 }
-  }
 
   prove table.reads_as("km", Reading { prefix: "k", unit: "m" })
 }
@@ -179,13 +146,8 @@ proof fn million(factor: Factor) {
   claim factor.numerator() == 1_000_000 and factor.denominator() == 1
 
   list = factor.primes.list
-  prove factor.exponent_of(2) == 6 and factor.exponent_of(5) == 6
   prove every power in list { factor.exponent_of(power.base) == power.exponent }
   prove every power in list { power.exponent == 6 and power.base is 2 | 5 }
-  prove list.size >= 2
-  prove list[0].base == 2 and list[1].base == 5
-  prove if list.size > 2 { list[1].base < list[2].base }
-  prove list.size == 2
-  prove big.power(2, 6) == 64 by { unfold big.power(2, 6) 7 }
-  prove big.power(5, 6) == 15_625 by { unfold big.power(5, 6) 7 }
+  prove big.power(2, 6) == 64
+  prove big.power(5, 6) == 15_625
 }
