@@ -20,6 +20,7 @@
 - A parenthesis that touches its neighbor isn't a multiplication. `bar(g)` and `(m)L` are refused.
 - Empty text is refused, and so is `/s`. The empty product is `1`.
 - An unclear slash is refused even if both readings come to the same product. With several slashes, one reading has each divide by just the next operand, and the other by all the rest of its group.
-- A text's faults of syntax are reported before its unknown symbols, and those before an unclear slash.
+- A reading of an unclear slash can still be refused for an exponent that leaves 64 bits, as the wide one of `m/s K^-9223372036854775808` is.
+- A text's faults of syntax are reported before its unknown symbols, and those before an unclear slash. A number that's too large to read is reported as soon as it's met. Exponents that are negated or multiplied past 64 bits come before unknown symbols, and a product's totals come last.
 - A text is refused if an exponent, of a unit or of a prime in the factor, leaves 64 bits at any step, even if a later term would bring it back.
 - A product's units, and a table's collisions, are in the order of their bytes, so capitals come first.

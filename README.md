@@ -52,16 +52,34 @@ demo/main.stet is a longer example, which reads the labels that you give it as a
 It doesn't convert between units or know their dimensions, so `J` and `N·m` are different products.
 
 ## What's proved
+The claims about text are stated against grammar.stet, a recursive definition of the notation that never runs and shares no code with the parser.
+
+**Texts**
+- `terms` accepts a text just when it follows the grammar, its exponents fit in 64 bits, the table can read each of its symbols, and no slash is unclear. A slash is unclear if its divisor isn't the last operand of its group.
+- There's a term for each symbol, in order and at its position. Its exponent is the one that's written, times those of the parentheses around it, and negated in a divisor.
+- A refusal is of the right kind: syntax, an exponent that's too large, a symbol, or an unclear slash. One of the last two points at a symbol or a divisor that's at fault.
+- `parse` refuses what `terms` does, with the same error. It accepts the rest, unless an exponent of a unit or a prime leaves 64 bits as the terms are multiplied from left to right. Only then is it `exponent_too_large`.
+
+**Symbols and tables**
 - A symbol that's listed as a unit is read as that unit. Any other is read just when one prefix and unit, and no other pair, spell it byte for byte and are allowed together. A symbol with several such pairs is refused with all of them.
-- A table that's made has just the units and prefixes that it was given, and each unit accepts what it was said to.
+- `Table.new` accepts a table just when each symbol can be written and is listed once, no unit is called `1`, and each prefix that a unit names is listed. The table has just those units and prefixes, and each unit accepts what it was said to.
 - `collisions` lists every symbol that has two or more readings, with just those readings, and no other symbol.
-- When `parse` succeeds, each unit's exponent is the exact sum over the text's `terms`, and each term's prefix goes into the factor raised to that term's exponent.
+
+**Products and factors**
+- Each unit's exponent is the exact sum over the text's terms. Each term's prefix goes into the factor as its base to the power of its exponent, split into primes, and raised to the term's exponent.
 - Two products with the same exponents, for each unit and for each prime of the factor, are `==`.
-- `parse`, `Table.new` and `collisions` always end, and no index or arithmetic in the package can panic.
+- `power_of_ten` returns n just when the factor is 10ⁿ. `fraction` is the factor's powers multiplied out, and fails just when a side has more than `max_bits` bits.
+
+**From end to end,** in words that don't rely on grammar.stet (proved.stet)
+- With any table in which `m` accepts a `k` of 10³ and `km` isn't a unit, `km²` is accepted, and is m² with a factor of exactly one million.
+- No text is accepted that has something like `/b c`, `/b*c` or `/b/c` anywhere in it, where b and c are ASCII letters.
+
+**Crashes**
+- `parse`, `terms` and `Table.new` always end and never panic. `collisions` always ends, and no index or arithmetic in the package can panic. None of that covers running out of memory.
 
 ## What's only tested
-- The grammar: which texts are accepted, which terms and exponents they have, and the refusal of `a/b c` with its two readings. It's compared with a separate model on every text of up to five characters from an alphabet of ten, and on longer generated ones.
-- Splitting a prefix's base into primes, turning a factor into a power of ten, a fraction, a float or text, the order of collisions, and which tables are refused.
-- Speed and depth. test/large.stet reads texts of 300,000 symbols or nested parentheses against a table of 10,000 units.
-
-Three assumptions are checked at run time, and panic if the package has a bug: that a prefix's exponents fit in 64 bits, that a reading's prefix is in its table, and that an operand starts and ends between characters.
+- That grammar.stet is the notation that's described above. The parser is compared with a separate model, on every text of up to five characters from an alphabet of ten, on short exponents in both forms, on every character up to U+3000, and on longer generated texts.
+- The two readings that come with an unclear slash. The same tests check that they add only parentheses and spaces, and that they parse to the model's values.
+- Which fault of syntax is named and where, the position of an exponent that's too large, which `TableError` is given, and the wording of messages. These have only examples.
+- That a fraction is in lowest terms, turning a factor into a float or text, the order of collisions and their `winner()`, and using a `Product` as a Map's key.
+- Speed and depth. test/large.stet reads texts of 300,000 symbols or nested parentheses against a table of 10,000 units. It prints its times, and sets no limit on them.

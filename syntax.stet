@@ -1,4 +1,4 @@
-// The grammar of unit text. It knows nothing of the caller's tables.
+// Reads unit text as grammar.stet defines it. It knows nothing of the caller's tables.
 //
 //     product = operand { [ "·" | "/" ] operand }
 //     operand = ( symbol | "1" | "(" product ")" ) [ exponent ]

@@ -148,7 +148,7 @@ pub fn terms(table: Table, text: Str) -> List<Term> fails ParseError {
     found.push(Term { at, symbol, reading, exponent: exponents[index] })
   }
 
-  // This comes last, so that the readings that it offers have no other fault.
+  // This comes last, so that the readings that it offers have no fault of syntax or symbols.
   division.check_unambiguous(text, operands)
   found
 }

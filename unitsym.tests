@@ -174,6 +174,14 @@ test "an unclear slash is refused even if its readings agree" {
   expect refusal("m/s K⁰") == `at byte 2: this could mean "(m/s) K⁰" or "m/(s K⁰)"`
 }
 
+test "a reading can have an exponent that doesn't fit" {
+  lowest = "K^-9223372036854775808"
+  readings = DivisionReadings { narrow: "(m/s) {lowest}", wide: "m/(s {lowest})" }
+  expect parsed("m/s {lowest}") fails ParseError { at: 2, problem: :ambiguous_division(readings) }
+  expect parsed(readings.narrow) succeeds
+  expect parsed(readings.wide) fails ParseError { at: 5, problem: :exponent_too_large }
+}
+
 test "the message for an unclear slash has both readings" {
   expect refusal("J/mol K") == `at byte 2: this could mean "(J/mol) K" or "J/(mol K)"`
   expect parsed("J/mol k") fails ParseError { at: 6, problem: :symbol(:unknown("k")) }
