@@ -95,7 +95,14 @@ pub fn Table.new(units: [Unit], prefixes: [Prefix]) -> Table fails TableError {
   claim terminates
 
   var factors = Map<Text, Factor>()
-  for prefix in prefixes {
+  for index, prefix in prefixes {
+    invariant every i in 0..index { is_good_prefix(prefixes[i], prefixes[..i]) }
+    invariant every symbol: Text {
+      factors.has(symbol) == prefixes[..index].any(done => done.symbol == symbol)
+    }
+
+    prove is_good_prefix(prefix, prefixes[..index])
+      == (is_symbol(prefix.symbol) and not factors.has(prefix.symbol))
     if not is_writable(prefix.symbol) { fail :unwritable_symbol(prefix.symbol) }
     if factors.has(prefix.symbol) { fail :duplicate_prefix(prefix.symbol) }
     factors[prefix.symbol] = Factor.power(prefix.base, prefix.exponent)
@@ -103,10 +110,18 @@ pub fn Table.new(units: [Unit], prefixes: [Prefix]) -> Table fails TableError {
 
   var accepted = Map<Text, Accepts>()
   for index, unit in units {
-    // The proof is found without this, but only by a long search.
+    invariant every i in 0..index { is_good_unit(units[i], units[..i], prefixes) }
     invariant every symbol: Text {
       accepted.has(symbol) == units[..index].any(done => done.symbol == symbol)
     }
+
+    prove is_good_unit(unit, units[..index], prefixes)
+      == (is_symbol(unit.symbol)
+        and unit.symbol != "1"
+        and not accepted.has(unit.symbol)
+        and if unit.accepts is :only(named) {
+          every name in named { factors.has(name) }
+        })
 
     // `1` is the empty product, as in `1/s`.
     if not is_writable(unit.symbol) or unit.symbol == "1" { fail :unwritable_symbol(unit.symbol) }
@@ -303,23 +318,31 @@ fn Table.splits(self, symbol: Str) -> List<Reading> {
   splits
 }
 
-// Each can be written, and is listed once.
 pub spec fn are_good_prefixes(prefixes: [Prefix]) -> Bool {
-  every j, prefix in prefixes {
-    is_symbol(prefix.symbol) and every i in 0..j { prefixes[i].symbol != prefix.symbol }
-  }
+  every index, prefix in prefixes { is_good_prefix(prefix, prefixes[..index]) }
 }
 
-// Each can be written, is listed once, and names only prefixes that are listed.
 pub spec fn are_good_units(units: [Unit], prefixes: [Prefix]) -> Bool {
-  every j, unit in units {
-    is_symbol(unit.symbol)
-      and unit.symbol != "1"
-      and (every i in 0..j { units[i].symbol != unit.symbol })
-      and if unit.accepts is :only(named) {
-        every name in named { prefixes.any(prefix => prefix.symbol == name) }
-      }
-  }
+  every index, unit in units { is_good_unit(unit, units[..index], prefixes) }
+}
+
+// It can be written, and isn't listed already.
+spec fn is_good_prefix(prefix: Prefix, earlier: [Prefix]) -> Bool {
+  opaque
+
+  is_symbol(prefix.symbol) and not earlier.any(other => other.symbol == prefix.symbol)
+}
+
+// It can be written, isn't listed already, and names only prefixes that are listed.
+spec fn is_good_unit(unit: Unit, earlier: [Unit], prefixes: [Prefix]) -> Bool {
+  opaque
+
+  is_symbol(unit.symbol)
+    and unit.symbol != "1"
+    and not earlier.any(other => other.symbol == unit.symbol)
+    and if unit.accepts is :only(named) {
+      every name in named { prefixes.any(prefix => prefix.symbol == name) }
+    }
 }
 
 // Whether the reading spells the symbol, byte for byte, and the table allows it.

@@ -8,8 +8,8 @@
 part proofs/syntax
 
 import ./grammar {
-  Part, exponents_fit, parts_from, parts_of, symbol_at, after_all, after_spaces, base_end,
-  exponent_at, fits, has_huge_number, inside, is_at, is_well_formed, join_at, product_end,
+  Part, after_all, after_spaces, base_end, exponent_at, exponents_fit, fits, has_huge_number,
+  inside, is_at, is_well_formed, join_at, parts_from, parts_of, product_end, symbol_at,
 }
 import ./notation { is_symbol_char, is_times_sign }
 import ./problem { ParseError }
