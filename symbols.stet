@@ -188,15 +188,7 @@ pub fn Table.resolve(self, symbol: Str) -> Reading fails SymbolError {
   }
 
   claim if fails :unknown(named) | :ambiguous(named, _) { named == symbol }
-  claim if fails :unknown(_) {
-    every reading: Reading { not @is_reading(symbol, reading) }
-  }
-
-  claim if fails :ambiguous(_, readings) {
-    readings.size >= 2
-      and readings[0] != readings[1]
-      and every reading: Reading { readings.has(reading) == @is_reading(symbol, reading) }
-  }
+  claim if fails error { @is_refusal(error) }
 
   if @has_unit(symbol) { return Reading { prefix: none, unit: symbol } }
 
@@ -364,6 +356,16 @@ pub spec fn Table.reads_as(self, symbol: [u8], reading: Reading) -> Bool {
 
 pub spec fn Table.can_read(self, symbol: [u8]) -> Bool {
   any reading: Reading { @reads_as(symbol, reading) }
+}
+
+// Whether an unknown symbol has no reading, and an ambiguous one comes with all of its several.
+pub spec fn Table.is_refusal(self, error: SymbolError) -> Bool {
+  match error {
+    :unknown(symbol) => every reading: Reading { not @is_reading(symbol, reading) }
+    :ambiguous(symbol, readings) => readings.size >= 2
+      and readings[0] != readings[1]
+      and every reading: Reading { readings.has(reading) == @is_reading(symbol, reading) }
+  }
 }
 
 // Whether the collision lists just the symbol's readings, and there are several.

@@ -132,6 +132,7 @@ pub fn terms(table: Table, text: Str) -> List<Term> fails ParseError {
 
   claim if fails error { is_first_fault(table, text, error.problem) }
   claim if fails error { points_at_fault(table, parts_of(text), error) }
+  claim if fails ParseError { problem: :symbol(refusal), .. } { table.is_refusal(refusal) }
   claim never panics
   claim terminates
 

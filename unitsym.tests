@@ -54,6 +54,22 @@ test "what only looks like a product or an exponent is an unknown symbol" {
   expect terms_of(text) fails ParseError { at, problem: :symbol(:unknown(symbol)) }
 }
 
+test "a symbol that splits in three ways is refused with all three" {
+  table = Table.new(
+    ["bcd", "cd", "d"].map(symbol => Unit { symbol, accepts: :any_prefix }),
+    ["a", "ab", "abc"].map(symbol => Prefix { symbol, exponent: 1 }),
+  )
+
+  readings: List<Reading> = [
+    Reading { prefix: "a", unit: "bcd" },
+    Reading { prefix: "ab", unit: "cd" },
+    Reading { prefix: "abc", unit: "d" },
+  ]
+
+  problem = Problem.symbol(:ambiguous("abcd", readings))
+  expect parse(table, "d/abcd²") fails ParseError { at: 2, problem }
+}
+
 test "no number but 1 is passed over" {
   number = each("100", "1.73", "10", "11", "01", "1.0", "1e3", "1m", "-1", "0", "2")
   expect terms_of("L/({number} km)") fails ParseError { at: 3, problem: :symbol(:unknown(number)) }
