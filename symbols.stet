@@ -58,6 +58,7 @@ pub type Table { units: Map<Text, Accepts>, prefixes: Map<Text, Factor> }
 
 pub fn Table.new(units: [Unit], prefixes: [Prefix]) -> Table fails TableError {
   claim succeeds == (are_good_prefixes(prefixes) and are_good_units(units, prefixes))
+  claim if fails error { is_fault_of(units, prefixes, error) }
 
   claim if succeeds {
     every symbol: Text {
@@ -316,6 +317,25 @@ pub spec fn are_good_prefixes(prefixes: [Prefix]) -> Bool {
 
 pub spec fn are_good_units(units: [Unit], prefixes: [Prefix]) -> Bool {
   every index, unit in units { is_good_unit(unit, units[..index], prefixes) }
+}
+
+// Whether the table really has the fault that the error names.
+pub spec fn is_fault_of(units: [Unit], prefixes: [Prefix], error: TableError) -> Bool {
+  match error {
+    :unwritable_symbol(symbol) => (units.any(unit => unit.symbol == symbol)
+        and (symbol == "1" or not is_symbol(symbol)))
+      or (prefixes.any(prefix => prefix.symbol == symbol) and not is_symbol(symbol))
+    :duplicate_unit(symbol) => any index, unit in units {
+      unit.symbol == symbol and units[..index].any(other => other.symbol == symbol)
+    }
+    :duplicate_prefix(symbol) => any index, prefix in prefixes {
+      prefix.symbol == symbol and prefixes[..index].any(other => other.symbol == symbol)
+    }
+    :unknown_prefix(symbol, stray) => not prefixes.any(prefix => prefix.symbol == stray)
+      and any unit in units {
+        unit.symbol == symbol and unit.accepts is :only(named) and named.has(stray)
+      }
+  }
 }
 
 // It can be written, and isn't listed already.

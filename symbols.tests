@@ -52,6 +52,12 @@ test "a table can't list a symbol twice, or accept a prefix that it lacks" {
   expect Table.new([gram], []) fails :unknown_prefix("g", "k")
 }
 
+test "a refused table names the prefix that it lacks, and not one that it has" {
+  gram = Unit { symbol: "g", accepts: :only(["k", "K", "m"]) }
+  prefixes = ["k", "m"].map(symbol => Prefix { symbol, exponent: 1 })
+  expect Table.new([Unit { symbol: "s" }, gram], prefixes) fails :unknown_prefix("g", "K")
+}
+
 fn message(error: TableError) -> Text { "{error}" }
 
 test message {
