@@ -80,7 +80,8 @@ internal fn Scanner.eat_exponent(edit self) -> Int? fails ParseError {
 
   claim if succeeds { (result is none) == (@position() == (old self).position()) }
   claim if fails error {
-    error.problem == if written is none { :expected_digits } else { :exponent_too_large }
+    error.problem == (if written is none { :expected_digits } else { :exponent_too_large })
+      and @text.is_boundary(error.at)
   }
 
   if @eat(c => c == '^') { return @signed_number(is_raised: false) }
@@ -97,7 +98,8 @@ fn Scanner.signed_number(edit self, is_raised: Bool) -> Int fails ParseError {
   }
 
   claim if fails error {
-    error.problem == if written is none { :expected_digits } else { :exponent_too_large }
+    error.problem == (if written is none { :expected_digits } else { :exponent_too_large })
+      and @text.is_boundary(error.at)
   }
 
   too_large = @error(:exponent_too_large)

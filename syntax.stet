@@ -75,6 +75,7 @@ internal fn read_operands(text: Str) -> List<Operand> fails ParseError {
     }
   }
 
+  claim if fails error { text.is_boundary(error.at) }
   claim terminates
 
   var input = Scanner.new(text), operands = List<Operand>(), is_divisor = false
@@ -167,6 +168,7 @@ fn read_symbol(edit input: Scanner) -> Str? fails ParseError {
   }
 
   claim if fails error { error.problem is :expected_unit }
+  claim if fails error { input.text.is_boundary(error.at) }
 
   symbol = input.eat_symbol()
   if symbol.is_empty() { fail input.error(:expected_unit) }
@@ -198,6 +200,8 @@ fn read_ending(edit input: Scanner, edit operand: Operand) fails ParseError {
     }
   }
 
+  claim if fails error { input.text.is_boundary(error.at) }
+
   operand.exponent = input.eat_exponent()
   operand.end = input.position()
   input.skip_spaces()
@@ -220,6 +224,7 @@ fn read_join(edit input: Scanner, previous: Operand) -> Bool fails ParseError {
   }
 
   claim if fails error { error.problem is :expected_operator }
+  claim if fails error { input.text.is_boundary(error.at) }
 
   if input.eat(c => c == '/') { return true }
   if input.eat(is_times_sign) or input.position() > previous.end { return false }
@@ -243,7 +248,9 @@ internal fn full_exponents(operands: [Operand], parts: ProofOnly<List<Part>>) ->
     every index, part in parts { result[index] == part.exponent }
   }
 
-  claim if fails error { error.problem is :exponent_too_large }
+  claim if fails error {
+    error.problem is :exponent_too_large and operands.any(operand => operand.start == error.at)
+  }
 
   var exponents = List<Int>()
   for index, operand in operands {

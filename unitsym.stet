@@ -56,10 +56,12 @@ pub fn parse(table: Table, text: Str) -> Product fails ParseError {
     if totals_fit(table, found) {
       succeeds
     } else {
-      fails ParseError { problem: :exponent_too_large, .. }
+      fails ParseError { at, problem: :exponent_too_large } and overflows_at(table, found, at)
     }
   }
 
+  // A caller can cut the text at the error's position, to show where it is.
+  claim if fails error { text.is_boundary(error.at) }
   claim never panics
   claim terminates
 
@@ -70,7 +72,9 @@ fn product_of(table: Table, found: [Term]) -> Product fails ParseError {
   proved require every term in found { table.is_reading(term.symbol, term.reading) }
   claim if succeeds { is_product_of(table, found, result) }
   claim succeeds == totals_fit(table, found)
-  claim if fails error { error.problem is :exponent_too_large }
+  claim if fails error {
+    error.problem is :exponent_too_large and overflows_at(table, found, error.at)
+  }
 
   var product = Product { factor: Factor.one(), units: Powers.new() }
   for index, term in found {
@@ -110,6 +114,13 @@ pub spec fn totals_fit(table: Table, found: [Term]) -> Bool {
   every i in 0..found.size { last_step_fits(table, found[..i + 1]) }
 }
 
+// Whether the term that starts at `at` takes an exponent outside 64 bits.
+pub spec fn overflows_at(table: Table, found: [Term], at: Int) -> Bool {
+  any index, term in found {
+    term.at == at and not last_step_fits(table, found[..index + 1])
+  }
+}
+
 spec fn last_step_fits(table: Table, found: [Term]) -> Bool {
   last = found.last() else return true
   fits(unit_total(found, last.reading.unit)) and every prime: u32 {
@@ -127,12 +138,15 @@ pub fn terms(table: Table, text: Str) -> List<Term> fails ParseError {
   claim succeeds == (is_readable(table, text) and not has_unclear_slash(text))
   claim if succeeds { are_terms_of(table, parts_of(text), result) }
   claim if succeeds {
-    every term in result { table.resolve(term.symbol) == term.reading }
+    every term in result {
+      table.resolve(term.symbol) == term.reading and text.is_boundary(term.at)
+    }
   }
 
   claim if fails error { is_first_fault(table, text, error.problem) }
   claim if fails error { points_at_fault(table, parts_of(text), error) }
   claim if fails ParseError { problem: :symbol(refusal), .. } { table.is_refusal(refusal) }
+  claim if fails error { text.is_boundary(error.at) }
   claim never panics
   claim terminates
 
@@ -142,6 +156,7 @@ pub fn terms(table: Table, text: Str) -> List<Term> fails ParseError {
   var found = List<Term>()
   for index, operand in operands {
     invariant are_terms_of(table, parts_of(text)[..index], found)
+    invariant every term in found { text.is_boundary(term.at) }
 
     symbol = operand.symbol else continue
     at = operand.start

@@ -103,6 +103,11 @@ test "a huge exponent is exact, until it doesn't fit" {
   expect parsed("m m^9223372036854775807") fails ParseError { at: 2, problem: :exponent_too_large }
 }
 
+test "a total that doesn't fit is refused at the byte of the term that passes the limit" {
+  text = "Ω^9223372036854775807·µΩ·s"
+  expect parsed(text) fails ParseError { at: 24, problem: :exponent_too_large }
+}
+
 test "an exponent on parentheses applies to everything inside" {
   expect terms_of("(km s⁻¹)² g") == "k+m:2 s:-2 g:1"
   expect terms_of("( (m²)³ (s)⁻¹ )^-2K") == "m:-12 s:2 K:1"
