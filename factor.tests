@@ -56,6 +56,17 @@ test "a float is the nearest one, and is never infinite or 0" {
   expect Factor.power(10, each(400, -400)).fraction().to_float() is none
 }
 
+// The exponents pass both ends of a float's range.
+test "a float is the one that the same number's digits are read as" {
+  digits: PrefixBase = each(10, 7, 1024, 4_294_967_291)
+  for exponent in -340..=320 {
+    factor = times(Factor.power(digits, 1), Factor.power(10, 1), exponent)
+    expected = "{digits}e{exponent}".to_float() else F64.infinity()
+    is_in_range = expected.is_finite() and expected != 0.0
+    expect factor.fraction().to_float() == if is_in_range { expected } else { none }
+  }
+}
+
 test "an exponent that doesn't fit is refused" {
   expect times(Factor.one(), Factor.power(10, 3), Int.max_value() / 3 + 1) fails Overflow {}
 }
