@@ -1,17 +1,23 @@
-// Runs far larger texts and tables than an importer should meet, so that a step which takes
-// quadratic time, or a recursion, would show.
+// Runs far larger texts and tables than an importer should meet, so that a recursion, or a
+// step whose time is quadratic in the text's length, would fail.
 
 import unitsym { ParseError, Prefix, Table, Unit }
 
 const repeats = 300_000
 const unit_count = 10_000
 
+// Each case takes under a second, and one with a step that's quadratic in `repeats` takes minutes.
+const time_limit = 30s
+
 data Wrong { case: Text }
+data TooSlow { case: Text }
 
 fn check(case: Str, is_right: fn() -> Bool fails ParseError) {
   started = Clock.monotonic()
   if not is_right() { fail Wrong { case } }
-  Console.print("{case}: {Clock.monotonic() - started}")
+  elapsed = Clock.monotonic() - started
+  Console.print("{case}: {elapsed}")
+  if elapsed > time_limit { fail TooSlow { case } }
 }
 
 // Half of the units are spelled like `k` on another, and so collide.
