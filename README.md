@@ -47,9 +47,11 @@ demo/main.stet is a longer example, which reads the labels that you give it as a
 - **A symbol** is a whole unit, or else one prefix on a unit that accepts it. One that splits in two ways is refused with its readings. Case always matters.
 - **A product** is written with white space or one of `· ⋅ ∙ × *`. A symbol can also follow an exponent directly, as in `W/(m²K)`.
 - **An exponent** is a whole number, written as in `s⁻²` or `s^-2`, directly after a symbol or `)`. It applies to the prefix too.
-- **A slash** divides by one symbol or one group in parentheses, which has to come last. `a/b c`, `a/b·c` and `a/b/c` are refused with both readings, as texts that you can parse. Write `1/s` for a reciprocal.
+- **A slash** divides by one symbol or one group in parentheses, which has to come last. `a/b c`, `a/b·c` and `a/b/c` are refused with both readings, as texts that you can parse, if their exponents fit in 64 bits. Write `1/s` for a reciprocal.
 
 It doesn't convert between units or know their dimensions, so `J` and `N·m` are different products.
+
+It's made for tables of ordinary size. A symbol's time grows with the number of prefixes, and with the number of different units before it in the text. The time for `collisions` grows with the units times the square of the prefixes.
 
 ## What's proved
 The claims about text are stated against grammar.stet, a recursive definition of the notation that never runs and shares no code with the parser.
@@ -58,11 +60,12 @@ The claims about text are stated against grammar.stet, a recursive definition of
 - `terms` accepts a text just when it follows the grammar, its exponents fit in 64 bits, the table can read each of its symbols, and no slash is unclear. A slash is unclear if its divisor isn't the last operand of its group.
 - There's a term for each symbol, in order and at its position. Its exponent is the one that's written, times those of the parentheses around it, and negated in a divisor.
 - A refusal is of the right kind: syntax, an exponent that's too large, a symbol, or an unclear slash. One of the last two points at a symbol or a divisor that's at fault.
-- `parse` refuses what `terms` does, with the same error. It accepts the rest, unless an exponent of a unit or a prime leaves 64 bits as the terms are multiplied from left to right. Only then is it `exponent_too_large`.
+- A refusal's position is always between two characters of the text, or at one of its ends.
+- `parse` refuses what `terms` does, with the same error. It accepts the rest, unless an exponent of a unit or a prime leaves 64 bits as the terms are multiplied from left to right. Then it's `exponent_too_large`, at a term where that happens.
 
 **Symbols and tables**
-- A symbol that's listed as a unit is read as that unit. Any other is read just when one prefix and unit, and no other pair, spell it byte for byte and are allowed together. A symbol with several such pairs is refused with all of them.
-- `Table.new` accepts a table just when each symbol can be written and is listed once, no unit is called `1`, and each prefix that a unit names is listed. The table has just those units and prefixes, and each unit accepts what it was said to.
+- A symbol that's listed as a unit is read as that unit. Any other is read just when one prefix and unit, and no other pair, spell it byte for byte and are allowed together. A symbol with several such pairs is refused with all of them, and only one with none is called unknown. That holds alone or in a text.
+- `Table.new` accepts a table just when each symbol can be written and is listed once, no unit is called `1`, and each prefix that a unit names is listed. The table has just those units and prefixes, and each unit accepts what it was said to. A table that's refused has the fault that its error names.
 - `collisions` lists every symbol that has two or more readings, with just those readings, and no other symbol.
 
 **Products and factors**
@@ -80,6 +83,7 @@ The claims about text are stated against grammar.stet, a recursive definition of
 ## What's only tested
 - That grammar.stet is the notation that's described above. The parser is compared with a separate model, on every text of up to five characters from an alphabet of ten, on short exponents in both forms, on every character up to U+3000, and on longer generated texts.
 - The two readings that come with an unclear slash. The same tests check that they add only parentheses and spaces, and that they parse to the model's values.
-- Which fault of syntax is named and where, the position of an exponent that's too large, which `TableError` is given, and the wording of messages. These have only examples.
-- That a fraction is in lowest terms, turning a factor into a float or text, the order of collisions and their `winner()`, and using a `Product` as a Map's key.
-- Speed and depth. test/large.stet reads texts of 300,000 symbols or nested parentheses against a table of 10,000 units. It prints its times, and sets no limit on them.
+- Which fault of syntax is named and where, on every short text from an alphabet of eleven.
+- The position of an exponent that `terms` finds too large, which of several faults of one kind is named, which of a table's faults is named, and the wording of messages. These have at most examples.
+- That a fraction is in lowest terms, turning a factor into a float or text, the order of collisions and their `winner()`, that no collision or reading is listed twice, and using a `Product` as a Map's key.
+- Speed and depth. test/large.stet reads texts of 300,000 symbols or nested parentheses against a table of 10,000 units. Each case has to finish in 30 seconds.
