@@ -2,7 +2,6 @@
 
 part proofs/laws
 
-import big
 import ./factor { Factor }
 import ./grammar {
   Kind, Part, digit_value, number_at, after_all, after_char, after_spaces, base_end, char_at,

@@ -97,6 +97,7 @@ pub fn Table.new(units: [Unit], prefixes: [Prefix]) -> Table fails TableError {
 
   var factors = Map<Text, Factor>()
   for index, prefix in prefixes {
+    // Each prefix so far has been judged against those before it.
     invariant every i in 0..index { is_good_prefix(prefixes[i], prefixes[..i]) }
     invariant every symbol: Text {
       factors.has(symbol) == prefixes[..index].any(done => done.symbol == symbol)
@@ -111,6 +112,7 @@ pub fn Table.new(units: [Unit], prefixes: [Prefix]) -> Table fails TableError {
 
   var accepted = Map<Text, Accepts>()
   for index, unit in units {
+    // Each unit so far has been judged against those before it.
     invariant every i in 0..index { is_good_unit(units[i], units[..i], prefixes) }
     invariant every symbol: Text {
       accepted.has(symbol) == units[..index].any(done => done.symbol == symbol)

@@ -141,6 +141,7 @@ internal fn read_operands(text: Str) -> List<Operand> fails ParseError {
     prove product_end(text, inside(text, operands[open].start)) == text.size
     prove base_end(text, operands[open].start) is none
     prove product_end(text, operands[open].start) is none
+    prove text.is_boundary(operands[open].start)  // It's where a parenthesis is.
     fail ParseError { at: operands[open].start, problem: :unmatched_parenthesis }
   }
 

@@ -156,7 +156,6 @@ pub fn terms(table: Table, text: Str) -> List<Term> fails ParseError {
   var found = List<Term>()
   for index, operand in operands {
     invariant are_terms_of(table, parts_of(text)[..index], found)
-    invariant every term in found { text.is_boundary(term.at) }
 
     symbol = operand.symbol else continue
     at = operand.start

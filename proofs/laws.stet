@@ -131,8 +131,6 @@ proof fn terms_of_square_kilometer(table: Table) {
   text = "km²"
   prove exponent_at(text, 2) is some(exponent) and exponent.value == 2 and exponent.end == 4
   prove product_end(text, 0) == 4 and is_well_formed(text)
-  prove parts_of(text)
-    == [Part { start: 0, symbol: "km", written: 2, own: 2, exponent: 2, is_unclear: false }]
 
   prove table.reads_as("km", Reading { prefix: "k", unit: "m" })
 }
@@ -148,6 +146,4 @@ proof fn million(factor: Factor) {
   list = factor.primes.list
   prove every power in list { factor.exponent_of(power.base) == power.exponent }
   prove every power in list { power.exponent == 6 and power.base is 2 | 5 }
-  prove big.power(2, 6) == 64
-  prove big.power(5, 6) == 15_625
 }

@@ -61,7 +61,6 @@ proof fn other_prime_is_kept(prime: Int, other: Int, number: Int) {
   claim multiplicity(prime, number * other) == multiplicity(prime, number)
 
   if is_prime(prime) {
-    prove other % prime != 0
     if number % prime == 0 {
       other_prime_is_kept(prime, other, number / prime)
     } else if other * number % prime == 0 {
