@@ -51,7 +51,7 @@ pub spec fn after_all(text: [u8], at: Int, kind: Kind) -> Int {
   if is_at(text, at, kind) { after_all(text, after_char(text, at), kind) } else { at }
 }
 
-// An exponent is written as in `^-2`, or raised as in `⁻²`.
+// An exponent is written as in `^-2` or `**-2`, or raised as in `⁻²`.
 pub spec fn digit_value(c: Char, is_raised: Bool) -> Int? {
   if not is_raised {
     return if '0' <= c <= '9' { Int(c) - Int('0') } else { none }
@@ -93,13 +93,19 @@ pub spec fn number_at(text: [u8], at: Int, is_raised: Bool) -> Number? {
   Number { value: if is_minus { -digits.value } else { digits.value }, end: digits.end }
 }
 
+// Where a `^` or a `**` ends, or none if neither is here.
+pub spec fn power_sign_end(text: [u8], at: Int) -> Int? {
+  if is_at(text, at, :caret) { return after_char(text, at) }
+  if char_at(text, at) == '*' and char_at(text, at + 1) == '*' { at + 2 } else { none }
+}
+
 // An exponent that isn't written is 1. One that's begun and has no digits is none.
 pub spec fn exponent_at(text: [u8], at: Int) -> Number? {
   opaque
 
   claim if result is some(exponent) { exponent.end == at or at < exponent.end <= text.size }
 
-  if is_at(text, at, :caret) { return number_at(text, after_char(text, at), false) }
+  if power_sign_end(text, at) is some(start) { return number_at(text, start, false) }
   if is_at(text, at, :raised) { return number_at(text, at, true) }
   Number { value: 1, end: at }
 }

@@ -2,6 +2,7 @@
 
 import ./grammar {
   after_all, after_char, char_at, digit_value, digits_at, exponent_at, fits, number_at,
+  power_sign_end,
 }
 import ./notation { is_superscript, is_symbol_char, superscript_digit }
 import ./problem { ParseError, Problem }
@@ -69,7 +70,7 @@ internal fn Scanner.eat_symbol(edit self) -> Str {
   from.first_bytes(from.size - @rest.size)
 }
 
-// Reads an exponent such as `⁻²` or `^-2`, if one comes next.
+// Reads an exponent such as `⁻²`, `^-2` or `**-2`, if one comes next.
 internal fn Scanner.eat_exponent(edit self) -> Int? fails ParseError {
   spec written = exponent_at(old @text, (old self).position())
 
@@ -84,9 +85,21 @@ internal fn Scanner.eat_exponent(edit self) -> Int? fails ParseError {
       and @text.is_boundary(error.at)
   }
 
-  if @eat(c => c == '^') { return @signed_number(is_raised: false) }
+  if @eat_power_sign() { return @signed_number(is_raised: false) }
   if @peek() is some(next) and is_superscript(next) { return @signed_number(is_raised: true) }
   none
+}
+
+// Moves past a `^` or a `**`. A single star is a product, and is left.
+fn Scanner.eat_power_sign(edit self) -> Bool {
+  spec end = power_sign_end(old @text, (old self).position())
+
+  claim result == (end is not none) and @position() == (end else (old self).position())
+
+  if not @rest.starts_with("**") { return @eat(c => c == '^') }
+  @advance()
+  @advance()
+  true
 }
 
 fn Scanner.signed_number(edit self, is_raised: Bool) -> Int fails ParseError {

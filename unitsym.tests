@@ -32,7 +32,6 @@ fn refusal(text: Str) -> Text {
 test refusal {
   ""                       => "at byte 0: expected a unit"
   "m·"                     => "at byte 3: expected a unit"
-  "m**2"                   => "at byte 2: expected a unit"
   "m ²"                    => "at byte 2: expected a unit"
   "m²^3"                   => "at byte 3: expected a space, · or /"
   "m²1"                    => "at byte 3: expected a space, · or /"
@@ -49,8 +48,16 @@ test refusal {
 }
 
 test "what only looks like a product or an exponent is an unknown symbol" {
-  (text, at, symbol) =
-    each(("kWh", 0, "kWh"), ("m2", 0, "m2"), ("m^1.5", 3, ".5"), ("10 m", 0, "10"))
+  (text, at, symbol) = each(
+    ("kWh", 0, "kWh"),
+    ("m2", 0, "m2"),
+    ("m^1.5", 3, ".5"),
+    ("m**1.5", 4, ".5"),
+    ("m**1/2", 5, "2"),
+    ("m*2", 2, "2"),
+    ("10 m", 0, "10"),
+  )
+
   expect terms_of(text) fails ParseError { at, problem: :symbol(:unknown(symbol)) }
 }
 
@@ -169,6 +176,7 @@ test "a divisor with something after it is refused with both readings" {
     ("W/m²K", 2, "(W/m²) K", "W/(m²K)"),
     ("W/m²Ω", 2, "(W/m²) Ω", "W/(m²Ω)"),
     ("W/m^2°C", 2, "(W/m^2) °C", "W/(m^2°C)"),
+    ("J/mol**2 K", 2, "(J/mol**2) K", "J/(mol**2 K)"),
     ("m/s⁰ K", 2, "(m/s⁰) K", "m/(s⁰ K)"),
     ("m/1 K", 2, "(m/1) K", "m/(1 K)"),
     ("g m/s K J", 4, "(g m/s) K J", "g m/(s K J)"),
@@ -217,4 +225,26 @@ test "a product's units read back as themselves" {
   product = parse(sample_table(), each("mL/min", "kPa/(µin °C)¹²", "mg/kg", "m in"))
   again = parse(sample_table(), "{product.units}")
   expect again == Product { factor: Factor.one(), units: product.units }
+}
+
+test parsed {
+  "kg m**-2 s**-1" => "10³ g·m⁻²·s⁻¹"
+  "km**2"          => "10⁶ m²"
+  "(km/ms)**−2"    => "10⁻¹² m⁻²·s²"
+  "W/(m**2K)"      => "K⁻¹·W·m⁻²"
+  "m**+2*s"        => "m²·s"
+}
+
+test refusal {
+  "m* *2"                   => "at byte 3: expected a unit"
+  "m **2"                   => "at byte 3: expected a unit"
+  "m** 2"                   => "at byte 3: expected the digits of an exponent"
+  "m***2"                   => "at byte 3: expected the digits of an exponent"
+  "m**s"                    => "at byte 3: expected the digits of an exponent"
+  "m**"                     => "at byte 3: expected the digits of an exponent"
+  "m**²"                    => "at byte 3: expected the digits of an exponent"
+  "m**2**3"                 => "at byte 5: expected a unit"
+  "m××2"                    => "at byte 3: expected a unit"
+  "m**-9223372036854775808" => "accepted"
+  "m**9223372036854775808"  => "at byte 3: an exponent doesn't fit in 64 bits"
 }

@@ -123,7 +123,8 @@ fn operand(edit rest: Str, reach: Reach) -> Value? {
   }
 
   var can_touch_a_word = true
-  if eat(edit rest, "^") {
+  if (rest.strip_prefix("^") else rest.strip_prefix("**")) is some(exponent) {
+    rest = exponent
     value = Value {}.times(value, try number(edit rest, "+", "-−", plain_digits))
   } else if first_of(rest, "⁺⁻" + raised_digits) is not none {
     value = Value {}.times(value, try number(edit rest, "⁺", "⁻", raised_digits))
@@ -194,19 +195,24 @@ test "every short exponent agrees with the model, whatever follows it" {
   try_every_ending(small_table(), each("µΩ", "m/(s)"), "^-−+01⁻⁺⁰³Ω\u{2009}", 4)
 }
 
+test "every short run of stars agrees with the model, whatever follows it" {
+  set_time_limit(120s)
+  try_every_ending(small_table(), each("km*", "m/(s)*"), "*^-2²s /", 4)
+}
+
 // The last white space is U+3000.
 test "every character up to U+3000 agrees with the model" {
   set_time_limit(120s)
   table = small_table()
   for c in '\u{0}'..='\u{3000}' {
-    for text in ["m{c}s", "m/s²{c}", "m^{c}1"] { expect_agreement(table, text) }
+    for text in ["m{c}s", "m/s²{c}", "m^{c}1", "m*{c}1", "m{c}*1"] { expect_agreement(table, text) }
   }
 }
 
 const words: List<Text> = ["m", "s", "km", "mm", "ms", "1", "Ω", "µΩ", "KiΩ", "𝑥Ω"]
 
 type Join = space | times | slash | spaced_slash | touch
-type Notation = unwritten | raised | caret
+type Notation = unwritten | raised | caret | stars
 
 // Even when they multiply at every step, these stay inside 64 bits.
 type SmallExponent = Int where -4 <= it <= 4
@@ -235,9 +241,9 @@ fn Step.written_exponent(self) -> Text {
       sign = if @exponent < 0 { "⁻" } else if is_padded { "⁺⁰" } else { "" }
       "{sign}{raised_digits.char_list()[@exponent.abs()]}"
     }
-    :caret => {
+    :caret | :stars => {
       sign = if @exponent < 0 { "{@one_of("-−")}" } else if is_padded { "+0" } else { "" }
-      "^{sign}{@exponent.abs()}"
+      "{if @notation is :caret { "^" } else { "**" }}{sign}{@exponent.abs()}"
     }
   }
 }

@@ -62,7 +62,7 @@ fn lack(good: Str, next: Char?) -> Problem {
 fn try_every_ending(start: Str, length: Int) {
   if syntax_fault(start) is some(fault) { expect (start, fault) == (start, expected_fault(start)) }
   if length == 0 { return }
-  for c in "Ω1²⁻^- ·/()".chars { try_every_ending("{start}{c}", length - 1) }
+  for c in "Ω1²⁻^*- ·/()".chars { try_every_ending("{start}{c}", length - 1) }
 }
 
 test "a fault of syntax is named where the text first goes wrong" {
