@@ -51,7 +51,7 @@ pub spec fn after_all(text: [u8], at: Int, kind: Kind) -> Int {
   if is_at(text, at, kind) { after_all(text, after_char(text, at), kind) } else { at }
 }
 
-// An exponent is written as in `^-2` or `**-2`, or raised as in `⁻²`.
+// An exponent is written as in `^-2`, `**-2` or `^(-2)`, or raised as in `⁻²`.
 pub spec fn digit_value(c: Char, is_raised: Bool) -> Int? {
   if not is_raised {
     return if '0' <= c <= '9' { Int(c) - Int('0') } else { none }
@@ -99,15 +99,27 @@ pub spec fn power_sign_end(text: [u8], at: Int) -> Int? {
   if char_at(text, at) == '*' and char_at(text, at + 1) == '*' { at + 2 } else { none }
 }
 
-// An exponent that isn't written is 1. One that's begun and has no digits is none.
+// The number of an exponent that begins at `at`, whatever comes after its digits.
+pub spec fn exponent_number(text: [u8], at: Int) -> Number? {
+  if is_at(text, at, :raised) { return number_at(text, at, true) }
+  start = try power_sign_end(text, at)
+  number_at(text, if is_at(text, start, :open) { after_char(text, start) } else { start }, false)
+}
+
+//     exponent = raised number | ( "^" | "**" ) ( number | "(" number ")" )
+//
+// An exponent that isn't written is 1. One that's begun and isn't finished is none.
 pub spec fn exponent_at(text: [u8], at: Int) -> Number? {
   opaque
 
   claim if result is some(exponent) { exponent.end == at or at < exponent.end <= text.size }
 
-  if power_sign_end(text, at) is some(start) { return number_at(text, start, false) }
-  if is_at(text, at, :raised) { return number_at(text, at, true) }
-  Number { value: 1, end: at }
+  if is_at(text, at, :raised) { return exponent_number(text, at) }
+  start = power_sign_end(text, at) else return Number { value: 1, end: at }
+  number = try exponent_number(text, at)
+  if not is_at(text, start, :open) { return number }
+  if not is_at(text, number.end, :close) { return none }
+  Number { value: number.value, end: after_char(text, number.end) }
 }
 
 pub spec fn fits(exponent: Int) -> Bool { -(1 << 63) <= exponent < 1 << 63 }
@@ -166,11 +178,18 @@ pub spec fn is_well_formed(text: [u8]) -> Bool {
   product_end(text, after_spaces(text, 0)) == text.size
 }
 
-// Whether some exponent doesn't fit in 64 bits, just as it's written.
+// Whether the number of an exponent that begins here doesn't fit in 64 bits, just as it's written.
+pub spec fn is_huge_at(text: [u8], at: Int) -> Bool {
+  opaque
+
+  claim if result { 0 <= at < text.size }
+  claim if exponent_at(text, at) is some(exponent) { result == not fits(exponent.value) }
+
+  exponent_number(text, at) is some(number) and not fits(number.value)
+}
+
 pub spec fn has_huge_number(text: [u8]) -> Bool {
-  any at in 0..text.size {
-    exponent_at(text, at) is some(exponent) and not fits(exponent.value)
-  }
+  any at in 0..text.size { is_huge_at(text, at) }
 }
 
 // One operand of a text: a symbol, a `1` or a group in parentheses.

@@ -1,7 +1,7 @@
 // Reads the small pieces of unit text: spaces, signs, symbols and exponents.
 
 import ./grammar {
-  after_all, after_char, char_at, digit_value, digits_at, exponent_at, fits, number_at,
+  after_all, after_char, char_at, digit_value, digits_at, exponent_at, fits, is_huge_at, number_at,
   power_sign_end,
 }
 import ./notation { is_superscript, is_symbol_char, superscript_digit }
@@ -70,7 +70,7 @@ internal fn Scanner.eat_symbol(edit self) -> Str {
   from.first_bytes(from.size - @rest.size)
 }
 
-// Reads an exponent such as `⁻²`, `^-2` or `**-2`, if one comes next.
+// Reads an exponent such as `⁻²`, `^-2`, `**-2` or `^(-2)`, if one comes next.
 internal fn Scanner.eat_exponent(edit self) -> Int? fails ParseError {
   spec written = exponent_at(old @text, (old self).position())
 
@@ -81,13 +81,21 @@ internal fn Scanner.eat_exponent(edit self) -> Int? fails ParseError {
 
   claim if succeeds { (result is none) == (@position() == (old self).position()) }
   claim if fails error {
-    error.problem == (if written is none { :expected_digits } else { :exponent_too_large })
-      and @text.is_boundary(error.at)
+    is_exponent_fault(@text, (old self).position(), error.problem) and @text.is_boundary(error.at)
   }
 
-  if @eat_power_sign() { return @signed_number(is_raised: false) }
+  if @eat_power_sign() {
+    return if @peek() == '(' { @enclosed_number() } else { @signed_number(is_raised: false) }
+  }
+
   if @peek() is some(next) and is_superscript(next) { return @signed_number(is_raised: true) }
   none
+}
+
+// A number that's too large is reported as soon as it's met, even if its parenthesis never closes.
+internal spec fn is_exponent_fault(text: [u8], at: Int, problem: Problem) -> Bool {
+  if is_huge_at(text, at) { return problem is :exponent_too_large }
+  exponent_at(text, at) is none and problem is :expected_digits | :unmatched_parenthesis
 }
 
 // Moves past a `^` or a `**`. A single star is a product, and is left.
@@ -100,6 +108,16 @@ fn Scanner.eat_power_sign(edit self) -> Bool {
   @advance()
   @advance()
   true
+}
+
+// Reads a number in parentheses that hold nothing else, such as `(-2)`.
+fn Scanner.enclosed_number(edit self) -> Int fails ParseError {
+  unmatched = @error(:unmatched_parenthesis)
+  @advance()
+  value = @signed_number(is_raised: false)
+  if @rest.is_empty() { fail unmatched }
+  if not @eat(c => c == ')') { fail @error(:expected_digits) }
+  value
 }
 
 fn Scanner.signed_number(edit self, is_raised: Bool) -> Int fails ParseError {

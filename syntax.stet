@@ -13,7 +13,7 @@ import ./grammar {
 }
 import ./notation { is_symbol_char, is_times_sign }
 import ./problem { ParseError }
-import ./scanner { Scanner }
+import ./scanner { Scanner, is_exponent_fault }
 
 internal data Operand {
   symbol: Str?,      // It's none for a `1`, and for a group in parentheses.
@@ -178,8 +178,6 @@ fn read_symbol(edit input: Scanner) -> Str? fails ParseError {
 
 // Reads an operand's exponent, if it has one, and any spaces after that.
 fn read_ending(edit input: Scanner, edit operand: Operand) fails ParseError {
-  spec written = exponent_at(old input.text, (old input).position())
-
   claim input.text == old input.text
   claim operand == Operand {
     ..old operand,
@@ -194,11 +192,7 @@ fn read_ending(edit input: Scanner, edit operand: Operand) fails ParseError {
   }
 
   claim if fails error {
-    if written is some(exponent) {
-      error.problem is :exponent_too_large and not fits(exponent.value)
-    } else {
-      error.problem is :expected_digits
-    }
+    is_exponent_fault(input.text, (old input).position(), error.problem)
   }
 
   claim if fails error { input.text.is_boundary(error.at) }

@@ -177,6 +177,7 @@ test "a divisor with something after it is refused with both readings" {
     ("W/m²Ω", 2, "(W/m²) Ω", "W/(m²Ω)"),
     ("W/m^2°C", 2, "(W/m^2) °C", "W/(m^2°C)"),
     ("J/mol**2 K", 2, "(J/mol**2) K", "J/(mol**2 K)"),
+    ("W/m^(2)K", 2, "(W/m^(2)) K", "W/(m^(2)K)"),
     ("m/s⁰ K", 2, "(m/s⁰) K", "m/(s⁰ K)"),
     ("m/1 K", 2, "(m/1) K", "m/(1 K)"),
     ("g m/s K J", 4, "(g m/s) K J", "g m/(s K J)"),
@@ -247,4 +248,56 @@ test refusal {
   "m××2"                    => "at byte 3: expected a unit"
   "m**-9223372036854775808" => "accepted"
   "m**9223372036854775808"  => "at byte 3: an exponent doesn't fit in 64 bits"
+}
+
+test parsed {
+  "kg*m^(-2)*s**(-1)" => "10³ g·m⁻²·s⁻¹"
+  "km^(2)"            => "10⁶ m²"
+  "km**(+2)"          => "10⁶ m²"
+  "(km/ms)**(-2)"     => "10⁻¹² m⁻²·s²"
+  "W/(m^(2)K)"        => "K⁻¹·W·m⁻²"
+  "J/mol^(2)"         => "J·mol⁻²"
+  "(s^(−1))^(02)"     => "s⁻²"
+}
+
+test refusal {
+  "m^()"                     => "at byte 3: expected the digits of an exponent"
+  "m^(2"                     => "at byte 2: this parenthesis has no partner"
+  "m^(2))"                   => "at byte 5: this parenthesis has no partner"
+  "m^( 2)"                   => "at byte 3: expected the digits of an exponent"
+  "m^(2 )"                   => "at byte 4: expected the digits of an exponent"
+  "m^ (2)"                   => "at byte 2: expected the digits of an exponent"
+  "m^((2))"                  => "at byte 3: expected the digits of an exponent"
+  "m^-(2)"                   => "at byte 3: expected the digits of an exponent"
+  "m^(²)"                    => "at byte 3: expected the digits of an exponent"
+  "m^(1/2)"                  => "at byte 4: expected the digits of an exponent"
+  "m^(0.5)"                  => "at byte 4: expected the digits of an exponent"
+  "m^(2)(s)"                 => "at byte 5: expected a space, · or /"
+  "m^(2)1"                   => "at byte 5: expected a space, · or /"
+  "m^(2)^(3)"                => "at byte 5: expected a space, · or /"
+  "m^(2)²"                   => "at byte 5: expected a space, · or /"
+  "m^(-9223372036854775808)" => "accepted"
+  "m^(-9223372036854775809)" => "at byte 3: an exponent doesn't fit in 64 bits"
+  "m^(9223372036854775808"   => "at byte 3: an exponent doesn't fit in 64 bits"
+}
+
+test "the weather's spellings of a product are one value" {
+  text = each("kg m**-2 s**-1", "kg*m^(-2)*s**(-1)")
+  expect parse(sample_table(), text) == parse(sample_table(), "kg/(m² s)")
+  expect parsed("kg/(m² s)") == "10³ g·m⁻²·s⁻¹"
+}
+
+test "an exponent means the same however it's spelled" (exponent: Int) {
+  table = sample_table()
+  for text in ["m_", "km_", "1/s_", "(km/ms)_K", "(m_)_", "1_"] {
+    plain = text.replace("_", "^{exponent}")
+    for spelling in ["**{exponent}", "^({exponent})", "**({exponent})"] {
+      spelled = text.replace("_", spelling)
+      if parse(table, plain) succeeds {
+        expect parse(table, spelled) == parse(table, plain)
+      } else {
+        expect parse(table, spelled) fails ParseError { problem: :exponent_too_large, .. }
+      }
+    }
+  }
 }

@@ -125,7 +125,9 @@ fn operand(edit rest: Str, reach: Reach) -> Value? {
   var can_touch_a_word = true
   if (rest.strip_prefix("^") else rest.strip_prefix("**")) is some(exponent) {
     rest = exponent
+    is_enclosed = eat(edit rest, "(")
     value = Value {}.times(value, try number(edit rest, "+", "-−", plain_digits))
+    if is_enclosed and not eat(edit rest, ")") { return none }
   } else if first_of(rest, "⁺⁻" + raised_digits) is not none {
     value = Value {}.times(value, try number(edit rest, "⁺", "⁻", raised_digits))
   } else {
@@ -200,19 +202,26 @@ test "every short run of stars agrees with the model, whatever follows it" {
   try_every_ending(small_table(), each("km*", "m/(s)*"), "*^-2²s /", 4)
 }
 
+test "every short exponent in parentheses agrees with the model, whatever follows it" {
+  set_time_limit(120s)
+  try_every_ending(small_table(), each("km^", "(m/s**(", "m/(s)^(-2"), "()-2²s /*", 4)
+}
+
 // The last white space is U+3000.
 test "every character up to U+3000 agrees with the model" {
   set_time_limit(120s)
   table = small_table()
   for c in '\u{0}'..='\u{3000}' {
-    for text in ["m{c}s", "m/s²{c}", "m^{c}1", "m*{c}1", "m{c}*1"] { expect_agreement(table, text) }
+    for text in ["m{c}s", "m/s²{c}", "m^{c}1", "m*{c}1", "m{c}*1", "m^({c}1)", "m^(1{c}"] {
+      expect_agreement(table, text)
+    }
   }
 }
 
 const words: List<Text> = ["m", "s", "km", "mm", "ms", "1", "Ω", "µΩ", "KiΩ", "𝑥Ω"]
 
 type Join = space | times | slash | spaced_slash | touch
-type Notation = unwritten | raised | caret | stars
+type Notation = unwritten | raised | caret | stars | enclosed
 
 // Even when they multiply at every step, these stay inside 64 bits.
 type SmallExponent = Int where -4 <= it <= 4
@@ -235,16 +244,17 @@ fn Step.one_of(self, choices: Str) -> Char { choices.char_list()[@spelling % cho
 
 fn Step.written_exponent(self) -> Text {
   is_padded = @spelling % 3 == 2
+  plain_sign = if @exponent < 0 { "{@one_of("-−")}" } else if is_padded { "+0" } else { "" }
+  number = "{plain_sign}{@exponent.abs()}"
   match @notation {
     :unwritten => ""
     :raised => {
       sign = if @exponent < 0 { "⁻" } else if is_padded { "⁺⁰" } else { "" }
       "{sign}{raised_digits.char_list()[@exponent.abs()]}"
     }
-    :caret | :stars => {
-      sign = if @exponent < 0 { "{@one_of("-−")}" } else if is_padded { "+0" } else { "" }
-      "{if @notation is :caret { "^" } else { "**" }}{sign}{@exponent.abs()}"
-    }
+    :caret => "^{number}"
+    :stars => "**{number}"
+    :enclosed => if @spelling % 5 < 2 { "**({number})" } else { "^({number})" }
   }
 }
 

@@ -50,11 +50,18 @@ fn expected_fault(text: Str) -> ParseError {
   ParseError { at: text.size, problem: lack(text, none) }
 }
 
+// Whether the innermost open parenthesis is an exponent's, and not a group's.
+fn is_in_exponent(good: Str) -> Bool {
+  open = open_parentheses(good).last() else return false
+  good.first_bytes(open).ends_with("^") or good.first_bytes(open).ends_with("**")
+}
+
 fn lack(good: Str, next: Char?) -> Problem {
   if not needs_only_closing(good) {
     return if needs_only_closing(good + "m") { :expected_unit } else { :expected_digits }
   }
 
+  if is_in_exponent(good) { return :expected_digits }
   if next == ')' { return :unmatched_parenthesis }
   if good.ends_with(" ") { :expected_unit } else { :expected_operator }
 }
@@ -67,5 +74,5 @@ fn try_every_ending(start: Str, length: Int) {
 
 test "a fault of syntax is named where the text first goes wrong" {
   set_time_limit(120s)
-  try_every_ending(each("", "(µΩ)·(𝑥"), 4)
+  try_every_ending(each("", "(µΩ)·(𝑥", "(Ω**("), 4)
 }
