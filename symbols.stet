@@ -48,10 +48,34 @@ pub type SymbolError =
 SymbolError is Shown {
   fn text(self) -> LogLine {
     match self {
-      :unknown(symbol) => "the symbol {symbol} is neither a unit nor a prefix that a unit accepts"
+      :unknown(symbol) => {
+        refusal: LogLine = "the symbol {symbol} is neither a unit nor a prefix that a unit accepts"
+        if code_points(symbol) is some(points) { "{refusal} (it has {points})" } else { refusal }
+      }
       :ambiguous(symbol, readings) => "the symbol {symbol} could be {listed(readings)}"
     }
   }
+}
+
+// It's where a LogLine cuts off a long symbol.
+const max_list_bytes = 1000
+
+// Lists a symbol's characters outside ASCII, which may be invisible or look like others, or returns
+// none if it has none. It's a LogLine because a message would put a Text in quotes.
+fn code_points(symbol: Str) -> LogLine? {
+  var points: LogLine? = none
+  for c in Set.of(symbol.char_list().filter(each => each > '\u{7f}')) {
+    point: LogLine = "U+{Int(c).hex(4).upper_ascii()}"
+    if points is some(earlier) {
+      longer: LogLine = "{earlier}, {point}"
+      if Str(longer).size > max_list_bytes { return "{earlier}, ..." }
+      points = longer
+    } else {
+      points = point
+    }
+  }
+
+  points
 }
 
 pub type Table { units: Map<Text, Accepts>, prefixes: Map<Text, Factor> }

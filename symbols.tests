@@ -36,6 +36,24 @@ test "a symbol that splits in two ways is refused with both" {
   ])
 }
 
+fn listed_points(symbol: Str) -> Text? { code_points(symbol).map(points => "{points}") }
+
+test listed_points {
+  ""                                   => none
+  "k\u{0}g\u{7f}"                      => none
+  "\u{80}"                             => "U+0080"
+  "\u{200b}\u{b5}\u{200b}\u{b5}\u{e9}" => "U+200B, U+00B5, U+00E9"
+  "\u{1d465}m\u{10ffff}"               => "U+1D465, U+10FFFF"
+}
+
+test "the message for a symbol that splits in two ways has no code points" {
+  readings: List<Reading> = [
+    Reading { prefix: "µ", unit: "am" },
+    Reading { prefix: "µa", unit: "m" },
+  ]
+  expect "{SymbolError.ambiguous("µam", readings)}" == `the symbol "µam" could be "µ+am or µa+m"`
+}
+
 test "a table can't have a symbol that text would read differently" {
   symbol = each("", "fl oz", "fl\u{a0}oz", "m/s", "N·m", "m²", "dB(A)", "m^2")
   expect Table.new([Unit { symbol }], []) fails :unwritable_symbol(symbol)

@@ -301,3 +301,40 @@ test "an exponent means the same however it's spelled" (exponent: Int) {
     }
   }
 }
+
+const is_unknown = "is neither a unit nor a prefix that a unit accepts"
+
+test "a symbol that only looks right is refused, and the message shows why" {
+  (text, at, symbol, points) = each(
+    ("\u{feff}kg", 0, "\u{feff}kg", "U+FEFF"),
+    ("W/k\u{2126}", 2, "k\u{2126}", "U+2126"),
+    ("\u{b5}\u{200b}m\u{200b}", 0, "\u{b5}\u{200b}m\u{200b}", "U+00B5, U+200B"),
+    ("\u{3a9}·m**2\u{200b}", 8, "\u{200b}", "U+200B"),
+  )
+
+  expect parsed(text) fails ParseError { at, problem: :symbol(:unknown(symbol)) }
+  expect refusal(text) == "at byte {at}: the symbol \"{symbol}\" {is_unknown} (it has {points})"
+}
+
+test "the message for a symbol that's all ASCII has no code points" {
+  expect refusal("xyz") == "at byte 0: the symbol xyz {is_unknown}"
+  expect refusal("µΩ x\u{7f}") == "at byte 5: the symbol \"x\\x7f\" {is_unknown}"
+}
+
+test "a character is named even if the message cuts its symbol off before it" {
+  message = refusal("{"k".repeat(2000)}\u{200b}")
+  expect not message.contains("\u{200b}") and message.ends_with("{is_unknown} (it has U+200B)")
+}
+
+test "a list of code points is cut off after 1,000 bytes" {
+  count = each(125, 126, 5000)
+  var symbol = ""
+  for n in 0..count {
+    symbol.push_char(Char.of(u32(0x4e00 + n)) else panic("it's an ideograph"))
+  }
+
+  whole = List.filled_by(125, n => "U+4E{n.hex(2).upper_ascii()}").join(", ")
+  expect whole.size == 998
+  expect refusal(symbol + symbol)
+    .ends_with("{is_unknown} (it has {whole}{if count > 125 { ", ..." } else { "" }})")
+}
