@@ -6,7 +6,7 @@ import ./factor { Factor }
 import ./grammar {
   Kind, Part, digit_value, number_at, after_all, after_char, after_spaces, base_end, char_at,
   digits_at, exponent_at, has_unclear_slash, inside, is_at, is_well_formed, join_at, parts_from,
-  parts_of, product_end,
+  parts_of, power_sign_end, product_end,
 }
 import ./powers { Powers }
 import ./primes { is_prime, multiplicity }

@@ -63,8 +63,12 @@ proof fn exponent_has_no_slash(text: [u8], at: Int, slash: Int) {
   claim if exponent_at(text, at) is some(exponent) { exponent.end <= slash }
 
   number_has_no_slash(text, at, true, slash)
-  if at < slash {
-    number_has_no_slash(text, after_char(text, at), false, slash)
+  if power_sign_end(text, at) is some(start) {
+    char_has_no_slash(text, at, slash)
+    first = if is_at(text, start, :open) { after_char(text, start) } else { start }
+    char_has_no_slash(text, start, slash)
+    number_has_no_slash(text, first, false, slash)
+    if number_at(text, first, false) is some(number) { char_has_no_slash(text, number.end, slash) }
   }
 }
 
