@@ -12,7 +12,7 @@ import ./powers { Powers }
 import ./primes { is_prime, multiplicity }
 import ./unitsym { Prefix, Product, Reading, Table, Unit, parse, terms }
 
-// The first two are worded without grammar.stet, so a mistake there would show here.
+// The first three are worded without grammar.stet, so a mistake there would show here.
 
 // No text is ever read that has something like `/b c`, `/b*c` or `/b/c` anywhere in it.
 pub proof fn slash_is_never_guessed(table: Table, text: Str, slash: Size, gap: Size) {
@@ -30,13 +30,50 @@ pub proof fn slash_is_never_guessed(table: Table, text: Str, slash: Size, gap: S
   }
 }
 
+// A symbol has the same exponent in `s^-12`, `s**-12`, `s^(-12)` and `s**(-12)`, and it's the
+// number that's written. None of them is refused, unless that number leaves 64 bits.
+pub proof fn spelling_is_ignored(table: Table, text: Str, symbol: Str, sign: Str, digits: Str) {
+  require symbol.size > 0, every byte in symbol.bytes { byte.is_letter() }
+  require sign is "" | "+" | "-"
+  require digits.size > 0, every byte in digits.bytes { byte.is_digit() }
+  require is_spelling(text, symbol, sign + digits), table.can_read(symbol)
+
+  spec exponent = if sign == "-" { -decimal(digits) } else { decimal(digits) }
+
+  claim if -(1 << 63) <= exponent < 1 << 63 {
+    terms(table, text) returns found
+      and found.size == 1
+      and found[0].symbol == symbol
+      and found[0].exponent == exponent
+  } else {
+    terms(table, text) fails error and error.problem is :exponent_too_large
+  }
+
+  spelled_exponent(text, symbol, sign, digits)
+  letters_are_a_symbol(text, 0, symbol.size)
+  one_operand(text, symbol.size, exponent)
+}
+
+pub spec fn is_spelling(text: [u8], base: [u8], number: [u8]) -> Bool {
+  text == base + "^" + number
+    or text == base + "**" + number
+    or text == base + "^(" + number + ")"
+    or text == base + "**(" + number + ")"
+}
+
+pub spec fn decimal(digits: [u8]) -> Int {
+  last = digits.last() else return 0
+  10 * decimal(digits[..digits.size - 1]) + Int(last) - Int('0')
+}
+
 // A square kilometer is exactly one million square meters, whatever else the table has.
-pub proof fn square_kilometer(units: [Unit], prefixes: [Prefix], table: Table) {
+pub proof fn square_kilometer(units: [Unit], prefixes: [Prefix], table: Table, text: Str) {
+  require text == "km²" or is_spelling(text, "km", "2")
   require Table.new(units, prefixes) returns made and identical(made, table)
   require prefixes.has(Prefix { symbol: "k", exponent: 3 })
   require table.accepts("m", "k"), not table.has_unit("km")
 
-  claim parse(table, "km²") returns area
+  claim parse(table, text) returns area
     and (every unit: Text {
       area.units.exponent_of(unit) == if unit == "m" { 2 } else { 0 }
     })
@@ -50,8 +87,8 @@ pub proof fn square_kilometer(units: [Unit], prefixes: [Prefix], table: Table) {
       == if prime is 2 | 5 { 3 } else { 0 }
   }
 
-  terms_of_square_kilometer(table)
-  if parse(table, "km²") returns area { million(area.factor) }
+  terms_of_square_kilometer(table, text)
+  if parse(table, text) returns area { million(area.factor) }
 }
 
 // A product has only one form, so two that have the same exponents are `==`.

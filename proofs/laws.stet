@@ -4,7 +4,7 @@ part of proved
 
 proof fn letters_are_a_symbol(text: [u8], start: Int, end: Int) {
   require 0 <= start <= end < text.size
-  require every i in start..end { text[i].is_letter() }, text[end] is ' ' | '*' | '/'
+  require every i in start..end { text[i].is_letter() }, text[end] is ' ' | '*' | '/' | '^'
   decreases end - start
   claim after_all(text, start, :symbol) == end
 
@@ -116,26 +116,93 @@ proof fn slash_is_found(text: [u8], at: Int, is_divisor: Bool, outer: Int, slash
   }
 }
 
+// Reading from the start comes to the same as reading on from any digit.
+proof fn digits_are_decimal(text: [u8], start: Int, end: Int) {
+  require 0 <= start <= end <= text.size, every i in start..end { text[i].is_digit() }
+  decreases end - start
+  claim digits_at(text, start, false, 0) == digits_at(text, end, false, decimal(text[start..end]))
+
+  if start < end {
+    digits_are_decimal(text, start, end - 1)
+    prove text[start..end][..end - start - 1] == text[start..end - 1]
+    prove char_at(text, end - 1) == Char(text[end - 1])
+  }
+}
+
+proof fn number_is_decimal(text: [u8], at: Int, sign: [u8], digits: [u8]) {
+  spec end = at + sign.size + digits.size
+
+  require sign == "" or sign == "+" or sign == "-"
+  require digits.size > 0, every byte in digits { byte.is_digit() }
+  require 0 <= at, end <= text.size, text[at..end] == sign + digits
+  require end == text.size or text[end] == ')'
+
+  claim number_at(text, at, false) is some(number)
+    and number.end == end
+    and number.value == if sign == "-" { -decimal(digits) } else { decimal(digits) }
+  claim not is_at(text, at, :open)
+
+  prove text[at + sign.size..end] == digits
+  prove char_at(text, at) == Char(text[at])
+  digits_are_decimal(text, at + sign.size, end)
+}
+
+proof fn spelled_exponent(text: [u8], base: [u8], sign: [u8], digits: [u8]) {
+  require sign == "" or sign == "+" or sign == "-"
+  require digits.size > 0, every byte in digits { byte.is_digit() }
+  require is_spelling(text, base, sign + digits)
+  claim exponent_at(text, base.size) is some(exponent)
+    and exponent.end == text.size
+    and exponent.value == if sign == "-" { -decimal(digits) } else { decimal(digits) }
+
+  start = base.size + if text[base.size] == '^' { 1 } else { 2 }
+  prove power_sign_end(text, base.size) == start
+  number_is_decimal(text, if text[start] == '(' { start + 1 } else { start }, sign, digits)
+}
+
+// A text that's one symbol and its exponent has one part.
+proof fn one_operand(text: [u8], end: Int, exponent: Int) {
+  require 0 < end <= text.size, text[0].is_letter(), after_all(text, 0, :symbol) == end
+  require exponent_at(text, end) is some(written)
+    and written.value == exponent
+    and written.end == text.size
+  claim is_well_formed(text)
+  claim parts_of(text) == [
+    Part {
+      start: 0,
+      symbol: text[..end],
+      written: exponent,
+      own: exponent,
+      exponent,
+      is_unclear: false,
+    },
+  ]
+
+  prove is_at(text, 0, :symbol) and after_spaces(text, 0) == 0
+  prove base_end(text, 0) == end
+  prove product_end(text, 0) == text.size
+}
+
 proof fn primes_of_ten() {
   claim every prime: u32 {
     multiplicity(prime, 10) == if prime is 2 | 5 { 1 } else { 0 }
   }
 }
 
-proof fn terms_of_square_kilometer(table: Table) {
+proof fn terms_of_square_kilometer(table: Table, text: Str) {
+  require text == "km²" or is_spelling(text, "km", "2")
   require table.accepts("m", "k"),
     not table.has_unit("km"),
     not table.has_unit(""),
     not table.accepts("km", "")
-  claim terms(table, "km²") returns found
+  claim terms(table, text) returns found
     and found.size == 1
     and found[0].reading == Reading { prefix: "k", unit: "m" }
     and found[0].exponent == 2
 
-  text = "km²"
-  prove exponent_at(text, 2) is some(exponent) and exponent.value == 2 and exponent.end == 4
-  prove product_end(text, 0) == 4 and is_well_formed(text)
-
+  if text != "km²" { spelled_exponent(text, "km", "", "2") }
+  prove exponent_at(text, 2) is some(exponent) and exponent.value == 2 and exponent.end == text.size
+  one_operand(text, 2, 2)
   prove table.reads_as("km", Reading { prefix: "k", unit: "m" })
 }
 
