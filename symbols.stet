@@ -127,6 +127,7 @@ pub fn Table.new(units: [Unit], prefixes: [Prefix]) -> Table fails TableError {
       factors.has(symbol) == prefixes[..index].any(done => done.symbol == symbol)
     }
 
+    // The two tests below are all that makes a prefix good.
     prove is_good_prefix(prefix, prefixes[..index])
       == (is_symbol(prefix.symbol) and not factors.has(prefix.symbol))
     if not is_writable(prefix.symbol) { fail :unwritable_symbol(prefix.symbol) }

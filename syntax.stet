@@ -113,7 +113,7 @@ internal fn read_operands(text: Str) -> List<Operand> fails ParseError {
       invariant input.text == text and groups_come_first(operands)
       invariant latest < operands.size and operands[latest].group == group
       invariant start < input.position()
-      invariant is_finished(text, operands[latest])
+      invariant is_finished(text, operands[latest])  // Its exponent has been read.
       invariant is_progress(text, operands)
       invariant is_innermost(operands, operands.size, group)
       invariant input.position() == after_spaces(text, operands[latest].end)
@@ -125,7 +125,7 @@ internal fn read_operands(text: Str) -> List<Operand> fails ParseError {
       input.advance()
       prove base_end(text, operands[latest].start) == input.position()
       group = operands[latest].group
-      proof written_is_in_part(text, latest, operands[latest])
+      proof written_is_in_part(text, latest, operands[latest])  // A group's exponent comes next.
       read_ending(edit input, edit operands[latest])
     }
 
@@ -133,6 +133,8 @@ internal fn read_operands(text: Str) -> List<Operand> fails ParseError {
     if input.rest.is_empty() { break }
     is_divisor = read_join(edit input, operands[latest])
     proof product_goes_on(text, operands[latest])
+
+    // The next operand is in the same product as this one.
     prove product_end(text, after_spaces(text, input.position()))
       == product_end(text, operands[latest].start)
   }

@@ -64,11 +64,8 @@ proof fn exponent_has_no_slash(text: [u8], at: Int, slash: Int) {
 
   number_has_no_slash(text, at, true, slash)
   if power_sign_end(text, at) is some(start) {
-    char_has_no_slash(text, at, slash)
     first = if is_at(text, start, :open) { after_char(text, start) } else { start }
-    char_has_no_slash(text, start, slash)
     number_has_no_slash(text, first, false, slash)
-    if number_at(text, first, false) is some(number) { char_has_no_slash(text, number.end, slash) }
   }
 }
 
@@ -122,11 +119,7 @@ proof fn digits_are_decimal(text: [u8], start: Int, end: Int) {
   decreases end - start
   claim digits_at(text, start, false, 0) == digits_at(text, end, false, decimal(text[start..end]))
 
-  if start < end {
-    digits_are_decimal(text, start, end - 1)
-    prove text[start..end][..end - start - 1] == text[start..end - 1]
-    prove char_at(text, end - 1) == Char(text[end - 1])
-  }
+  if start < end { digits_are_decimal(text, start, end - 1) }
 }
 
 proof fn number_is_decimal(text: [u8], at: Int, sign: [u8], digits: [u8]) {
@@ -142,8 +135,6 @@ proof fn number_is_decimal(text: [u8], at: Int, sign: [u8], digits: [u8]) {
     and number.value == if sign == "-" { -decimal(digits) } else { decimal(digits) }
   claim not is_at(text, at, :open)
 
-  prove text[at + sign.size..end] == digits
-  prove char_at(text, at) == Char(text[at])
   digits_are_decimal(text, at + sign.size, end)
 }
 
@@ -177,10 +168,6 @@ proof fn one_operand(text: [u8], end: Int, exponent: Int) {
       is_unclear: false,
     },
   ]
-
-  prove is_at(text, 0, :symbol) and after_spaces(text, 0) == 0
-  prove base_end(text, 0) == end
-  prove product_end(text, 0) == text.size
 }
 
 proof fn primes_of_ten() {
