@@ -66,6 +66,18 @@ fn main() {
     false
   })
 
+  check("many spelled exponents", () => {
+    text = "{"km**(-1)s^(2)m**3*".repeat(repeats)}s**({"0".repeat(repeats)}1)"
+    "{unitsym.parse(table, text)}" == "10⁻⁹⁰⁰⁰⁰⁰ m⁶⁰⁰⁰⁰⁰·s⁶⁰⁰⁰⁰¹"
+  })
+
+  check("the message for a symbol of a million different characters", () => {
+    var symbol = ""
+    for c in '\u{10000}'..='\u{10ffff}' { symbol.push_char(c) }
+    _ = unitsym.parse(table, symbol) catch e { return "{e}".ends_with("U+1006E, ...)") }
+    false
+  })
+
   check("a long symbol and a long exponent", () => {
     _ = unitsym.parse(table, "{"k".repeat(repeats)}m^{"0".repeat(repeats)}2") catch e {
       return e.problem is :symbol(:unknown(_))
