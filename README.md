@@ -46,15 +46,17 @@ demo/main.stet is a longer example, which reads the labels that you give it as a
 ## What it reads
 - **A symbol** is a whole unit, or else one prefix on a unit that accepts it. One that splits in two ways is refused with its readings. Case always matters.
 - **A product** is written with white space or one of `· ⋅ ∙ × *`. A symbol can also follow an exponent directly, as in `W/(m²K)`.
-- **An exponent** is a whole number, written as in `s⁻²` or `s^-2`, directly after a symbol or `)`. It applies to the prefix too.
+- **An exponent** is a whole number, written as in `s⁻²`, `s^-2`, `s**-2`, `s^(-2)` or `s**(-2)`, directly after a symbol or a group. It has no spaces, and it applies to the prefix too. Fractions such as `m^(1/2)` are refused.
 - **A slash** divides by one symbol or one group in parentheses, which has to come last. `a/b c`, `a/b·c` and `a/b/c` are refused with both readings, as texts that you can parse, if their exponents fit in 64 bits. Write `1/s` for a reciprocal.
+
+No character is ever skipped or swapped to make a symbol fit, so **removing a file's byte order mark is the importer's job.** The message for an unknown symbol ends with the code points of any characters outside ASCII, as in `(it has U+FEFF)`. That shows a byte order mark, a zero-width space, or an ohm sign where your table has the Greek omega.
 
 It doesn't convert between units or know their dimensions, so `J` and `N·m` are different products.
 
 It's made for tables of ordinary size. A symbol's time grows with the number of prefixes, and with the number of different units before it in the text. The time for `collisions` grows with the units times the square of the prefixes.
 
 ## What's proved
-The claims about text are stated against grammar.stet, a recursive definition of the notation that never runs and shares no code with the parser.
+The claims about text are stated against grammar.stet, a recursive definition of the notation that never runs and shares no code with the parser. It has every spelling of an exponent, so they hold for each.
 
 **Texts**
 - `terms` accepts a text just when it follows the grammar, its exponents fit in 64 bits, the table can read each of its symbols, and no slash is unclear. A slash is unclear if its divisor isn't the last operand of its group.
@@ -74,16 +76,17 @@ The claims about text are stated against grammar.stet, a recursive definition of
 - `power_of_ten` returns n just when the factor is 10ⁿ. `fraction` is the factor's powers multiplied out, and fails just when a side has more than `max_bits` bits.
 
 **From end to end,** in words that don't rely on grammar.stet (proved.stet)
-- With any table in which `m` accepts a `k` of 10³ and `km` isn't a unit, `km²` is accepted, and is m² with a factor of exactly one million.
+- With any table in which `m` accepts a `k` of 10³ and `km` isn't a unit, `km²` is accepted, and is m² with a factor of exactly one million. So are `km^2`, `km**2`, `km^(2)` and `km**(2)`.
+- Take a symbol of ASCII letters that the table can read, and any digits, with `+`, `-` or no sign. Written in any of the ways `s^-12`, `s**-12`, `s^(-12)` and `s**(-12)`, `terms` gives that one symbol with that number as its exponent, or `exponent_too_large` if the number doesn't fit in 64 bits.
 - No text is accepted that has something like `/b c`, `/b*c` or `/b/c` anywhere in it, where b and c are ASCII letters.
 
 **Crashes**
 - `parse`, `terms` and `Table.new` always end and never panic. `collisions` always ends, and no index or arithmetic in the package can panic. None of that covers running out of memory.
 
 ## What's only tested
-- That grammar.stet is the notation that's described above. The parser is compared with a separate model, on every text of up to five characters from an alphabet of ten, on short exponents in both forms, on every character up to U+3000, and on longer generated texts.
-- The two readings that come with an unclear slash. The same tests check that they add only parentheses and spaces, and that they parse to the model's values.
-- Which fault of syntax is named and where, on every short text from an alphabet of eleven.
-- The position of an exponent that `terms` finds too large, which of several faults of one kind is named, which of a table's faults is named, and the wording of messages. These have at most examples.
+- That grammar.stet is the notation that's described above. The parser is compared with a separate model, on every text of up to five characters from an alphabet of ten, on short exponents in every spelling, on every character up to U+3000, and on longer generated texts.
+- The two readings that come with an unclear slash. The same tests check that they add only parentheses and spaces, and that they parse to the model's values. Examples check that each exponent keeps its spelling.
+- Which fault of syntax is named and where, on every short text from an alphabet of twelve.
+- The position of an exponent that `terms` finds too large, which of several faults of one kind is named, which of a table's faults is named, and the wording of messages, including an unknown symbol's code points. These have at most examples.
 - That a fraction is in lowest terms, turning a factor into a float or text, the order of collisions and their `winner()`, that no collision or reading is listed twice, and using a `Product` as a Map's key.
-- Speed and depth. test/large.stet reads texts of 300,000 symbols or nested parentheses against a table of 10,000 units. Each case has to finish in 30 seconds.
+- Speed and depth. test/large.stet reads texts of 300,000 symbols or nested parentheses against a table of 10,000 units, and shows the message for a symbol of a million different characters. Each case has to finish in 30 seconds.
