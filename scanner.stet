@@ -1,8 +1,8 @@
 // Reads the small pieces of unit text: spaces, signs, symbols and exponents.
 
 import ./grammar {
-  after_all, after_char, char_at, digit_value, digits_at, exponent_at, fits, is_huge_at, number_at,
-  power_sign_end,
+  after_all, after_char, char_at, digit_value, digits_at, exponent_at, exponent_number, fits,
+  is_huge_at, number_at, power_sign_end,
 }
 import ./notation { is_superscript, is_symbol_char, superscript_digit }
 import ./problem { ParseError, Problem }
@@ -95,7 +95,9 @@ internal fn Scanner.eat_exponent(edit self) -> Int? fails ParseError {
 // A number that's too large is reported as soon as it's met, even if its parenthesis never closes.
 internal spec fn is_exponent_fault(text: [u8], at: Int, problem: Problem) -> Bool {
   if is_huge_at(text, at) { return problem is :exponent_too_large }
-  exponent_at(text, at) is none and problem is :expected_digits | :unmatched_parenthesis
+  if exponent_at(text, at) is not none { return false }
+  is_cut_short = exponent_number(text, at) is some(number) and number.end == text.size
+  if is_cut_short { problem is :unmatched_parenthesis } else { problem is :expected_digits }
 }
 
 // Moves past a `^` or a `**`. A single star is a product, and is left.
