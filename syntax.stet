@@ -130,6 +130,9 @@ internal fn read_operands(text: Str) -> List<Operand> fails ParseError {
     }
 
     proof next_is_placed(text, latest, operands[latest])
+
+    // At the text's end, this operand is the last of its product.
+    prove if input.rest.is_empty() { product_end(text, operands[latest].start) == text.size }
     if input.rest.is_empty() { break }
     is_divisor = read_join(edit input, operands[latest])
     proof product_goes_on(text, operands[latest])
