@@ -10,7 +10,9 @@ None.
 4. The factor is exact, and an exponent applies to the prefix too. No exponent is ever rounded or wrapped around.
 5. Texts that are read as the same product give the same answer, however they're written. An exponent means the same however it's spelled.
 6. The list of collisions has every spelling that my table can read in two ways, and nothing else.
-7. No text crashes or hangs my importer.
+7. No text, definition, label or value crashes or hangs my importer.
+8. Unless it's refused as too large, converting there and back gives exactly the value that I began with, and going by way of a third label gives the same as going directly.
+9. Labels with different base units are never converted.
 
 ## Other rules
 - `a/b/c`, and so `mg/kg/d`, is refused with both readings, `(mg/kg)/d` and `mg/(kg/d)`.
@@ -33,3 +35,11 @@ None.
 - A text is refused if an exponent, of a unit or of a prime in the factor, leaves 64 bits at any step, even if a later term would bring it back. The exponents of parentheses are multiplied from the outside in, and have to fit too, so `((m⁰)^4294967296)^4294967296` is refused.
 - An error's message escapes control characters, and cuts a symbol or a reading off after 1,000 bytes. Its `Problem` has them whole. A list of code points stops at the last one that fits in 1,000 bytes, and then ends in `...`.
 - A product's units, and a table's collisions, are in the order of their bytes, so capitals come first.
+- A number may end in its point, as `5.` does. Its digits are ASCII, and only its start and its powers of ten can have a sign, so `5/-9` is refused.
+- A number is too large if, in lowest terms, its numerator or denominator has over 65,536 bits. So is one with a decimal of over 65,536 digits, not counting the zeros at either end, or with a power of ten whose exponent leaves 64 bits, even in `0e99999999999999999999`.
+- A number that's too close to 0 for a float has the float 0, which is the nearest. One that's too large for a float has none.
+- A definition rests on the units of its text's product, so one that cancels there doesn't count. `h` as 60 `min h/h` doesn't rest on itself.
+- Of several faults in the definitions, the first definition's is named, and resting on itself comes last. Within one, the order is its unit, its number, its text and its offset.
+- A definition is refused as too large only for its own numbers, or for the offset that it comes to with those beneath it. `x` as 1 `km^999999999` is accepted, and it's converting `x` to `m^999999999` that's refused.
+- A conversion's faults are reported in this order: the first label, the second label, an exponent that leaves 64 bits on the way to base units, different base units, and a scale or an offset that's too large. So `km^999999999` to `s` is refused for its base units.
+- The prefixes and definitions that two labels share cancel before anything is multiplied out, so `km^999999999` converts to itself. The rest is refused if it's too large at any step, even if a later one would bring it back, as in `%^20000` to `(cm/m)^20000`.
