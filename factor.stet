@@ -26,7 +26,7 @@ TooLarge is Shown {
 }
 
 // A few characters, such as `km⁹⁹⁹⁹⁹⁹⁹⁹⁹⁹`, can stand for a number that would fill the memory.
-const default_max_bits = 65_536
+internal const default_max_bits = 65_536
 
 pub fn Factor.one() -> Factor {
   claim every prime: u32 { result.exponent_of(prime) == 0 }

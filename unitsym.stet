@@ -9,6 +9,7 @@ import ./factor
 import ./grammar {
   Part, exponents_fit, fits, has_huge_number, has_unclear_slash, is_well_formed, parts_of,
 }
+import ./number
 import ./powers
 import ./problem
 import ./symbols
@@ -25,6 +26,7 @@ pub type Powers<Base> = powers.Powers<Base>
 pub type Power<Base> = powers.Power<Base>
 pub type Factor = factor.Factor
 pub type Fraction = factor.Fraction
+pub type Number = number.Number
 
 pub type TableError = symbols.TableError
 pub type SymbolError = symbols.SymbolError

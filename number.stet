@@ -1,0 +1,108 @@
+// The exact numbers that definitions, conversions and values are made of.
+
+import big { Integer, Nat }
+import ./factor { TooLarge, default_max_bits }
+
+// A fraction in lowest terms, which may be 0 or negative. Equal numbers are `==`.
+pub type Number { pub readonly numerator: Integer, pub readonly denominator: Nat }
+  claim @denominator.value() > 0
+
+internal fn Number.whole(n: Int) -> Number {
+  Number { numerator: Integer.from_int(n), denominator: Nat.from_u64(1) }
+}
+
+internal fn Number.reduced(numerator: Integer, denominator: Nat) -> Number {
+  require not denominator.is_zero()
+
+  (top, bottom, _) = cancel(numerator.magnitude, denominator)
+  Number {
+    numerator: Integer.from_sign_and_magnitude(numerator.negative, top),
+    denominator: bottom,
+  }
+}
+
+// Divides both numbers by their greatest common divisor, which it returns last.
+fn cancel(a: Nat, b: Nat) -> (Nat, Nat, Nat) {
+  common = a.gcd(b)
+  (divide_exactly(a, common), divide_exactly(b, common), common)
+}
+
+fn divide_exactly(dividend: Nat, divisor: Nat) -> Nat {
+  if dividend.div_rem(divisor) is some(found) and found.remainder.is_zero() {
+    return found.quotient
+  }
+
+  panic("a greatest common divisor divides both of its numbers")
+}
+
+pub fn Number.is_zero(self) -> Bool { @numerator.is_zero() }
+
+internal fn Number.is_positive(self) -> Bool { @numerator.sign() > 0 }
+
+// `times` and `plus` cancel before they multiply. Reducing the result instead would take quadratic
+// time at each step of a long chain of definitions, even where one of the two numbers is short.
+internal fn Number.times(self, other: Number) -> Number {
+  (top, other_bottom, _) = cancel(@numerator.magnitude, other.denominator)
+  (other_top, bottom, _) = cancel(other.numerator.magnitude, @denominator)
+  is_negative = @numerator.negative != other.numerator.negative
+  Number {
+    numerator: Integer.from_sign_and_magnitude(is_negative, top.mul(other_top)),
+    denominator: bottom.mul(other_bottom),
+  }
+}
+
+internal fn Number.plus(self, other: Number) -> Number {
+  (bottom, other_bottom, common) = cancel(@denominator, other.denominator)
+  top = @numerator.mul(other_bottom.to_integer()).add(other.numerator.mul(bottom.to_integer()))
+
+  // The sum can only share a factor with the part that the denominators have in common.
+  sum = Number.reduced(top, common)
+  Number { numerator: sum.numerator, denominator: sum.denominator.mul(bottom).mul(other_bottom) }
+}
+
+internal fn Number.minus(self, other: Number) -> Number {
+  @plus(Number { numerator: other.numerator.neg(), denominator: other.denominator })
+}
+
+// Fails before it does the work, if the answer would be far too long.
+internal fn Number.power(self, exponent: Int) -> Number fails TooLarge {
+  require @is_positive()
+
+  top = raise(@numerator.magnitude, exponent)
+  bottom = raise(@denominator, exponent)
+  if exponent < 0 {
+    Number { numerator: bottom.to_integer(), denominator: top }.bounded()
+  } else {
+    Number { numerator: top.to_integer(), denominator: bottom }.bounded()
+  }
+}
+
+// Ignores the exponent's sign.
+fn raise(base: Nat, exponent: Int) -> Nat fails TooLarge {
+  if base.to_u64() == 1 { return base }
+
+  // Each multiplication by the base adds at least this many bits.
+  bits = max(base.bit_length() - 1, 1)
+  most = default_max_bits / bits
+  if not (-most <= exponent <= most) { fail TooLarge { max_bits: default_max_bits } }
+  base.pow(exponent.abs())
+}
+
+// Fails if the number is longer than a factor's fraction may be by default.
+internal fn Number.bounded(take self) -> Number fails TooLarge {
+  if max(@numerator.magnitude.bit_length(), @denominator.bit_length()) > default_max_bits {
+    fail TooLarge { max_bits: default_max_bits }
+  }
+
+  self
+}
+
+// Returns the nearest float, which may be 0, or none if that would be infinite.
+pub fn Number.to_float(self) -> F64? { @numerator.divide_to_float(@denominator.to_integer()) }
+
+// It's written as in `-160/9` or `15`.
+pub Number is Shown {
+  fn text(self) -> Text {
+    if @denominator.to_u64() == 1 { "{@numerator}" } else { "{@numerator}/{@denominator}" }
+  }
+}
