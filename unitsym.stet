@@ -10,6 +10,7 @@ import ./grammar {
   Part, exponents_fit, fits, has_huge_number, has_unclear_slash, is_well_formed, parts_of,
 }
 import ./number
+import ./numeral
 import ./powers
 import ./problem
 import ./symbols
@@ -34,6 +35,7 @@ pub type ParseError = problem.ParseError
 pub type Problem = problem.Problem
 pub type DivisionReadings = problem.DivisionReadings
 pub type TooLarge = factor.TooLarge
+pub type NumberError = numeral.NumberError
 
 // What a text comes to: `factor` times the powers of whole units. Texts that mean the same product
 // give values that are `==`.
