@@ -4,6 +4,8 @@ pub module
 
 must only panic explicitly
 
+import ./converter
+import ./definitions
 import ./division
 import ./factor
 import ./grammar {
@@ -28,6 +30,8 @@ pub type Power<Base> = powers.Power<Base>
 pub type Factor = factor.Factor
 pub type Fraction = factor.Fraction
 pub type Number = number.Number
+pub type Definition = definitions.Definition
+pub type Converter = converter.Converter
 
 pub type TableError = symbols.TableError
 pub type SymbolError = symbols.SymbolError
@@ -36,6 +40,8 @@ pub type Problem = problem.Problem
 pub type DivisionReadings = problem.DivisionReadings
 pub type TooLarge = factor.TooLarge
 pub type NumberError = numeral.NumberError
+pub type DefinitionError = definitions.DefinitionError
+pub type DefinitionProblem = definitions.DefinitionProblem
 
 // What a text comes to: `factor` times the powers of whole units. Texts that mean the same product
 // give values that are `==`.

@@ -1,0 +1,47 @@
+// A table and definitions that the tests of conversion share.
+
+import unitsym { Converter, Definition, Prefix, Table, Unit }
+
+pub const base_units: List<Text> = ["m", "g", "s", "mol", "K", "rad"]
+
+pub fn define(unit: Str, number: Str, text: Str) -> Definition { Definition { unit, number, text } }
+
+pub fn lab_definitions() -> List<Definition> {
+  [
+    define("h", "60", "min"),
+    define("min", "60", "s"),
+    define("L", "1", "dm³"),
+    define("l", "1", "L"),
+    define("ft", "12", "in"),
+    define("in", "2.54", "cm"),
+    define("W", "1", "J/s"),
+    define("J", "1", "N m"),
+    define("N", "1", "kg m/s²"),
+    define("eV", "1.602176634e-19", "J"),
+    define("%", "0.01", "1"),
+    define("°", "0.017453292519943295769", "rad"),
+    define("°C", "1", "K"),
+    define("°F", "5/9", "°C"),
+    define("degF", "1", "°F"),
+  ]
+}
+
+// Every unit accepts every prefix.
+pub fn table_of(symbols: [Text]) -> Table {
+  Table.new(symbols.map(symbol => Unit { symbol, accepts: :any_prefix }), [
+    Prefix { symbol: "M", exponent: 6 },
+    Prefix { symbol: "k", exponent: 3 },
+    Prefix { symbol: "d", exponent: -1 },
+    Prefix { symbol: "c", exponent: -2 },
+    Prefix { symbol: "m", exponent: -3 },
+  ])
+}
+
+// `x` and `y` are base units, unless a test defines them.
+pub fn lab_table() -> Table {
+  table_of(base_units + lab_definitions().map(definition => definition.unit) + ["x", "y"])
+}
+
+pub fn lab_with(extra: [Definition]) -> Converter {
+  Converter.new(lab_table(), lab_definitions() + extra)
+}
