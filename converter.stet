@@ -1,7 +1,30 @@
 // Converts values from one label to another.
 
 import ./definitions { Definition, DefinitionError, Definitions }
+import ./factor { Factor, TooLarge }
+import ./number { Number }
+import ./numeral { NumberError, parse_number }
+import ./powers { Overflow, Powers }
+import ./problem { ParseError }
 import ./symbols { Table }
+import ./unitsym { parse }
+
+pub type ConversionError =
+  | bad_from(ParseError)
+  | bad_to(ParseError)
+  | different_base_units(Powers<Text>, Powers<Text>)  // Those of `from`, and those of `to`.
+  | too_large
+
+ConversionError is Shown {
+  fn text(self) -> LogLine {
+    match self {
+      :bad_from(error) => "the label to convert from is refused {error}"
+      :bad_to(error) => "the label to convert to is refused {error}"
+      :different_base_units(from, to) => "the labels have different base units, {from} and {to}"
+      :too_large => "the conversion needs a number or an exponent that's too large to hold exactly"
+    }
+  }
+}
 
 // A table, and definitions of its units that have been checked.
 pub type Converter { table: Table, definitions: Definitions }
@@ -10,4 +33,37 @@ pub type Converter { table: Table, definitions: Definitions }
 pub fn Converter.new(take table: Table, definitions: [Definition]) -> Converter
     fails DefinitionError {
   Converter { definitions: Definitions.new(table, definitions), table }
+}
+
+// Works out how to convert values under the label `from` into values under the label `to`.
+pub fn Converter.conversion(self, from: Str, to: Str) -> Conversion fails ConversionError {
+  source = parse(@table, from) catch e { fail :bad_from(e) }
+  target = parse(@table, to) catch e { fail :bad_to(e) }
+  top = @definitions.expand(source.units) catch _ { fail :too_large }
+  bottom = @definitions.expand(target.units) catch _ { fail :too_large }
+  if top.base_units != bottom.base_units {
+    fail :different_base_units(top.base_units, bottom.base_units)
+  }
+
+  {
+    scale =
+      prefix_ratio(source.factor, target.factor).times(@definitions.ratio(top, bottom)).bounded()
+    Conversion { scale }
+  } catch _ {
+    fail :too_large
+  }
+}
+
+fn prefix_ratio(top: Factor, bottom: Factor) -> Number fails Overflow | TooLarge {
+  var quotient = copy top
+  quotient.multiply(bottom, -1)
+  Number.of_factor(quotient)
+}
+
+// The new value is the old one times `scale`.
+pub data Conversion { scale: Number }
+
+// Converts the number that a cell's text has.
+pub fn Conversion.apply(self, cell: Str) -> Number fails NumberError {
+  parse_number(cell).times(@scale).bounded() catch TooLarge(_) { fail :too_large }
 }

@@ -1,11 +1,13 @@
 // The caller's definitions of units, and what a product comes to under them.
 
 import graph { Graph }
+import ./factor { TooLarge }
 import ./number { Number }
 import ./numeral { NumberError, parse_number }
+import ./powers { Overflow, Powers }
 import ./problem { ParseError }
 import ./symbols { Table }
-import ./unitsym { Product, parse }
+import ./unitsym { parse }
 
 // One `unit` is `number` of `text`, as a `min` is 60 `s`.
 pub data Definition { unit: Text, number: Text, text: Text }
@@ -19,6 +21,7 @@ pub type DefinitionProblem =
   | not_positive
   | bad_text(ParseError)
   | rests_on_itself
+  | too_large  // Its numbers can each be read, but what they come to is too long.
 
 DefinitionError is Shown {
   fn text(self) -> LogLine {
@@ -29,12 +32,13 @@ DefinitionError is Shown {
       :not_positive => "the unit {@unit} has a number that isn't positive"
       :bad_text(error) => "the unit {@unit} has a text that's refused {error}"
       :rests_on_itself => "the unit {@unit} rests on itself"
+      :too_large => "the unit {@unit} needs a number that's too large to hold exactly"
     }
   }
 }
 
-// A definition whose texts have been read.
-internal data Defined { unit: Text, number: Number, product: Product }
+// One `unit` is `size` times `units`. The size takes in the prefixes of the definition's text.
+internal data Defined { unit: Text, size: Number, units: Powers<Text> }
 
 // Each definition comes after those that it rests on, and a unit's rank is its place in that list.
 internal type Definitions { list: List<Defined>, ranks: Map<Text, Size> }
@@ -66,7 +70,8 @@ fn read_definition(table: Table, definition: Definition) -> Defined fails Defini
   number = parse_number(definition.number) catch e { fail :bad_number(e) }
   if not number.is_positive() { fail :not_positive }
   product = parse(table, definition.text) catch e { fail :bad_text(e) }
-  Defined { unit: definition.unit, number, product }
+  size = number.times(Number.of_factor(product.factor)).bounded() catch _ { fail :too_large }
+  Defined { unit: definition.unit, size, units: product.units }
 }
 
 // Lists the definitions' places, with each after those of the units in its product.
@@ -74,7 +79,7 @@ fn dependency_order(unsorted: [Defined], places: Map<Text, Size>) -> List<u32>
     fails DefinitionError {
   var edges = List<(Int, Int)>()
   for index, defined in unsorted {
-    for power in defined.product.units.list {
+    for power in defined.units.list {
       if places.get(power.base) is some(place) { edges.push((index, place)) }
     }
   }
@@ -86,4 +91,48 @@ fn dependency_order(unsorted: [Defined], places: Map<Text, Size>) -> List<u32>
     defined = unsorted.get(place) else panic("a cycle's nodes are in its graph")
     fail DefinitionError { unit: defined.unit, problem: :rests_on_itself }
   }
+}
+
+// Powers of units, once each defined unit has been replaced by its definition. They come to
+// `base_units` times each definition's size to the power that `uses` has at its rank.
+internal data Expansion { base_units: Powers<Text>, uses: List<Int> }
+
+// This is done for each label, and not once for each unit, because the base units of every unit
+// could take memory that's quadratic in the number of definitions.
+internal fn Definitions.expand(self, units: Powers<Text>) -> Expansion fails Overflow {
+  var expansion = Expansion { base_units: Powers.new(), uses: List.filled(@list.size, 0) }
+  @multiply(edit expansion, units, 1)
+
+  // Only a higher rank can rest on a unit, so its exponent is complete by the time it's reached.
+  for rank, defined in reverse @list {
+    exponent = expansion.uses[rank]
+    if exponent != 0 { @multiply(edit expansion, defined.units, exponent) }
+  }
+
+  expansion
+}
+
+fn Definitions.multiply(self, edit expansion: Expansion, units: Powers<Text>, exponent: Int)
+    fails Overflow {
+  for power in units.list {
+    added = power.exponent.checked_mul(exponent) else fail Overflow {}
+    if @ranks.get(power.base) is some(rank) {
+      expansion.uses[rank] = expansion.uses[rank].checked_add(added) else fail Overflow {}
+    } else {
+      expansion.base_units.multiply(power.base, added)
+    }
+  }
+}
+
+// Divides the sizes that one expansion uses by those that another does. What they share cancels
+// before it's multiplied out.
+internal fn Definitions.ratio(self, top: Expansion, bottom: Expansion) -> Number
+    fails Overflow | TooLarge {
+  var ratio = Number.whole(1)
+  for rank, defined in @list {
+    exponent = top.uses[rank].checked_sub(bottom.uses[rank]) else fail Overflow {}
+    if exponent != 0 { ratio = ratio.times(defined.size.power(exponent)).bounded() }
+  }
+
+  ratio
 }

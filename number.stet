@@ -1,7 +1,7 @@
 // The exact numbers that definitions, conversions and values are made of.
 
 import big { Integer, Nat }
-import ./factor { TooLarge, default_max_bits }
+import ./factor { Factor, TooLarge, default_max_bits }
 
 // A fraction in lowest terms, which may be 0 or negative. Equal numbers are `==`.
 pub type Number { pub readonly numerator: Integer, pub readonly denominator: Nat }
@@ -19,6 +19,11 @@ internal fn Number.reduced(numerator: Integer, denominator: Nat) -> Number {
     numerator: Integer.from_sign_and_magnitude(numerator.negative, top),
     denominator: bottom,
   }
+}
+
+internal fn Number.of_factor(factor: Factor) -> Number fails TooLarge {
+  fraction = factor.fraction()
+  Number.reduced(fraction.numerator.to_integer(), fraction.denominator)
 }
 
 // Divides both numbers by their greatest common divisor, which it returns last.

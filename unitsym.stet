@@ -32,6 +32,7 @@ pub type Fraction = factor.Fraction
 pub type Number = number.Number
 pub type Definition = definitions.Definition
 pub type Converter = converter.Converter
+pub type Conversion = converter.Conversion
 
 pub type TableError = symbols.TableError
 pub type SymbolError = symbols.SymbolError
@@ -42,6 +43,7 @@ pub type TooLarge = factor.TooLarge
 pub type NumberError = numeral.NumberError
 pub type DefinitionError = definitions.DefinitionError
 pub type DefinitionProblem = definitions.DefinitionProblem
+pub type ConversionError = converter.ConversionError
 
 // What a text comes to: `factor` times the powers of whole units. Texts that mean the same product
 // give values that are `==`.

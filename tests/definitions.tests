@@ -82,6 +82,12 @@ test "a number has to be well formed and positive" {
   }
 }
 
+test "a definition is too large if its number times its prefixes is" {
+  expect lab_with([
+    each(define("x", "1", "km^999999999"), define("x", "1e19728", "km")),
+  ]) fails DefinitionError { unit: "x", problem: :too_large }
+}
+
 test "the first fault is named, but resting on itself comes last" {
   expect refusal([define("g", "1", "g"), define("h", "0", "xyz"), define("yd", "3", "ft")])
     == "the unit h has a number that isn't positive"
