@@ -46,9 +46,22 @@ pub fn Converter.conversion(self, from: Str, to: Str) -> Conversion fails Conver
   }
 
   {
-    scale =
-      prefix_ratio(source.factor, target.factor).times(@definitions.ratio(top, bottom)).bounded()
-    Conversion { scale }
+    // These two convert between the labels' whole units, without their prefixes.
+    ratio = @definitions.ratio(top, bottom)
+    shift = @definitions.full_offset(source.units)
+      .times(ratio)
+      .minus(@definitions.full_offset(target.units))
+
+    scale = prefix_ratio(source.factor, target.factor).times(ratio).bounded()
+
+    // With no shift, the target's prefixes needn't be small enough to multiply out.
+    offset = if shift.is_zero() {
+      shift
+    } else {
+      shift.over(Number.of_factor(target.factor)).bounded()
+    }
+
+    Conversion { scale, offset }
   } catch _ {
     fail :too_large
   }
@@ -60,10 +73,10 @@ fn prefix_ratio(top: Factor, bottom: Factor) -> Number fails Overflow | TooLarge
   Number.of_factor(quotient)
 }
 
-// The new value is the old one times `scale`.
-pub data Conversion { scale: Number }
+// The new value is the old one times `scale`, plus `offset`.
+pub data Conversion { scale: Number, offset: Number }
 
 // Converts the number that a cell's text has.
 pub fn Conversion.apply(self, cell: Str) -> Number fails NumberError {
-  parse_number(cell).times(@scale).bounded() catch TooLarge(_) { fail :too_large }
+  parse_number(cell).times(@scale).plus(@offset).bounded() catch TooLarge(_) { fail :too_large }
 }

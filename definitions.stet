@@ -9,8 +9,9 @@ import ./problem { ParseError }
 import ./symbols { Table }
 import ./unitsym { parse }
 
-// One `unit` is `number` of `text`, as a `min` is 60 `s`.
-pub data Definition { unit: Text, number: Text, text: Text }
+// x of `unit` is (x + `offset`) × `number` of `text`. So a `min` is 60 `s`, and a `°C` is 1 `K`
+// with the offset 273.15.
+pub data Definition { unit: Text, number: Text, text: Text, offset: Text = "0" }
 
 pub data DefinitionError { unit: Text, problem: DefinitionProblem }
 
@@ -20,6 +21,7 @@ pub type DefinitionProblem =
   | bad_number(NumberError)
   | not_positive
   | bad_text(ParseError)
+  | bad_offset(NumberError)
   | rests_on_itself
   | too_large  // Its numbers can each be read, but what they come to is too long.
 
@@ -31,17 +33,22 @@ DefinitionError is Shown {
       :bad_number(error) => "the unit {@unit} has a bad number: {error}"
       :not_positive => "the unit {@unit} has a number that isn't positive"
       :bad_text(error) => "the unit {@unit} has a text that's refused {error}"
+      :bad_offset(error) => "the unit {@unit} has a bad offset: {error}"
       :rests_on_itself => "the unit {@unit} rests on itself"
       :too_large => "the unit {@unit} needs a number that's too large to hold exactly"
     }
   }
 }
 
-// One `unit` is `size` times `units`. The size takes in the prefixes of the definition's text.
-internal data Defined { unit: Text, size: Number, units: Powers<Text> }
+// x of `unit` is (x + `offset`) × `size` of `units`. The size takes in the text's prefixes.
+internal data Defined { unit: Text, size: Number, units: Powers<Text>, offset: Number }
 
 // Each definition comes after those that it rests on, and a unit's rank is its place in that list.
-internal type Definitions { list: List<Defined>, ranks: Map<Text, Size> }
+internal type Definitions {
+  list: List<Defined>,
+  ranks: Map<Text, Size>,
+  full_offsets: Map<Text, Number>,
+}
 
 internal fn Definitions.new(table: Table, given: [Definition]) -> Definitions
     fails DefinitionError {
@@ -56,9 +63,15 @@ internal fn Definitions.new(table: Table, given: [Definition]) -> Definitions
     })
   }
 
-  var definitions = Definitions { list: [], ranks: Map() }
+  var definitions = Definitions { list: [], ranks: Map(), full_offsets: Map() }
   for place in dependency_order(unsorted, places) {
     defined = unsorted[place]
+    beneath = definitions.full_offset(defined.units)
+    definitions.full_offsets[defined.unit] = defined.offset.plus(beneath.over(defined.size))
+        .bounded() catch _ {
+      fail DefinitionError { unit: defined.unit, problem: :too_large }
+    }
+
     definitions.ranks[defined.unit] = definitions.list.size
     definitions.list.push(defined)
   }
@@ -70,8 +83,9 @@ fn read_definition(table: Table, definition: Definition) -> Defined fails Defini
   number = parse_number(definition.number) catch e { fail :bad_number(e) }
   if not number.is_positive() { fail :not_positive }
   product = parse(table, definition.text) catch e { fail :bad_text(e) }
+  offset = parse_number(definition.offset) catch e { fail :bad_offset(e) }
   size = number.times(Number.of_factor(product.factor)).bounded() catch _ { fail :too_large }
-  Defined { unit: definition.unit, size, units: product.units }
+  Defined { unit: definition.unit, size, units: product.units, offset }
 }
 
 // Lists the definitions' places, with each after those of the units in its product.
@@ -91,6 +105,16 @@ fn dependency_order(unsorted: [Defined], places: Map<Text, Size>) -> List<u32>
     defined = unsorted.get(place) else panic("a cycle's nodes are in its graph")
     fail DefinitionError { unit: defined.unit, problem: :rests_on_itself }
   }
+}
+
+// Returns how far above the base units' zero these units have theirs, counted in their own steps.
+// It's 459.67 for `°F`. An offset only counts for a unit that's alone, to the power 1.
+internal fn Definitions.full_offset(self, units: Powers<Text>) -> Number {
+  if units.list is [only] and only.exponent == 1 and @full_offsets.get(only.base) is some(offset) {
+    return offset
+  }
+
+  Number.whole(0)
 }
 
 // Powers of units, once each defined unit has been replaced by its definition. They come to

@@ -56,6 +56,15 @@ internal fn Number.times(self, other: Number) -> Number {
   }
 }
 
+internal fn Number.over(self, divisor: Number) -> Number {
+  require divisor.is_positive()
+
+  @times(Number {
+    numerator: divisor.denominator.to_integer(),
+    denominator: divisor.numerator.magnitude,
+  })
+}
+
 internal fn Number.plus(self, other: Number) -> Number {
   (bottom, other_bottom, common) = cancel(@denominator, other.denominator)
   top = @numerator.mul(other_bottom.to_integer()).add(other.numerator.mul(bottom.to_integer()))

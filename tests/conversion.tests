@@ -5,7 +5,11 @@ import ./lab { define, lab_with }
 
 fn between(from: Str, to: Str) -> Conversion { lab_with([]).conversion(from, to) }
 
-fn scale(from: Str, to: Str) -> Text { "{between(from, to).scale}" }
+fn scale(from: Str, to: Str) -> Text {
+  conversion = between(from, to)
+  expect conversion.offset.is_zero()
+  "{conversion.scale}"
+}
 
 test scale {
   "mL/min", "L/h" => "3/50"
@@ -19,6 +23,43 @@ test scale {
   "mg/kg", "mL/L" => "1/1000"
   "kh⁻²", "1/s²"  => "1/12960000000000"
   "L/m³", "1"     => "1/1000"
+}
+
+test "an offset doesn't count unless its unit is alone, to the power 1" {
+  expect scale("J/(g °F)", "J/(kg K)") == "1800"
+  expect scale("°C/min", "K/h") == "60"
+  expect scale("°F²", "K²") == "25/81"
+  expect scale("1/°C", "1/K") == "1"
+  expect scale("°C %", "K") == "1/100"
+  expect scale("°C °F/degF", "K") == "1"
+}
+
+fn scale_and_offset(from: Str, to: Str) -> Text {
+  conversion = between(from, to)
+  "{conversion.scale} {conversion.offset}"
+}
+
+test scale_and_offset {
+  "°F", "°C"    => "5/9 -160/9"
+  "degF", "°C"  => "5/9 -160/9"
+  "°F", "K"     => "5/9 45967/180"
+  "m°C", "K"    => "1/1000 5463/20"
+  "°C m/m", "K" => "1 5463/20"
+  "°C²/°C", "K" => "1 5463/20"
+  "K", "m°C"    => "1000 -273150"
+  "°C", "K %"   => "100 27315"
+}
+
+test "a temperature is converted with its offset" {
+  to_celsius = between("°F", "°C")
+  expect ["98.6", "-40", "32"].map(cell => "{to_celsius.apply(cell)}") == ["37", "-40", "0"]
+  expect to_celsius.apply("32").to_float() == 0.0
+}
+
+test "a definition's text has an offset just where a label would" {
+  converter = lab_with([define("x", "2", "k°C m/m", "1"), define("y", "1", "°C min/s")])
+  expect "{converter.conversion("x", "K").apply("0")}" == "45463/20"
+  expect "{converter.conversion("y", "K").apply("1")}" == "60"
 }
 
 test "definitions don't change how a label is read" {
@@ -86,6 +127,7 @@ test "a scale or an exponent that's too large is refused" {
     ("L^4000000000000000000", "m"),
     ("%^9000000000000000000", "%^-9000000000000000000"),
     ("km^6000 min^2000", "m^6000 s^2000"),
+    ("°C (km/m)^999999999", "K (km/m)^999999999"),
     ("%^20000", "(cm/m)^20000"),
   )
 
@@ -96,6 +138,7 @@ test "a scale or an exponent that's too large is refused" {
 test "what two labels share cancels, however large it is" {
   expect scale("km^999999999", "km^999999999") == "1"
   expect scale("ft^999999999 h", "ft^999999999 min") == "60"
+  expect scale("°C (km/m)^999999999", "°C (km/m)^999999999") == "1"
   expect scale("ml^999999999", "mL^999999999") == "1"
   expect scale("h^-9223372036854775808", "h^-9223372036854775808") == "1"
 }

@@ -88,6 +88,18 @@ test "a definition is too large if its number times its prefixes is" {
   ]) fails DefinitionError { unit: "x", problem: :too_large }
 }
 
+test "a definition is too large if the offset that it comes to is" {
+  expect refusal([define("x", "1e-19000", "y"), define("y", "1", "K", "1e19000")])
+    == "the unit x needs a number that's too large to hold exactly"
+}
+
+test "an offset has to be well formed" {
+  expect lab_with([define("x", "1", "K", each("", "1,5"))]) fails DefinitionError {
+    unit: "x",
+    problem: :bad_offset(:malformed),
+  }
+}
+
 test "the first fault is named, but resting on itself comes last" {
   expect refusal([define("g", "1", "g"), define("h", "0", "xyz"), define("yd", "3", "ft")])
     == "the unit h has a number that isn't positive"

@@ -4,7 +4,9 @@ import unitsym { Converter, Definition, Prefix, Table, Unit }
 
 pub const base_units: List<Text> = ["m", "g", "s", "mol", "K", "rad"]
 
-pub fn define(unit: Str, number: Str, text: Str) -> Definition { Definition { unit, number, text } }
+pub fn define(unit: Str, number: Str, text: Str, offset: Str = "0") -> Definition {
+  Definition { unit, number, text, offset }
+}
 
 pub fn lab_definitions() -> List<Definition> {
   [
@@ -20,8 +22,8 @@ pub fn lab_definitions() -> List<Definition> {
     define("eV", "1.602176634e-19", "J"),
     define("%", "0.01", "1"),
     define("°", "0.017453292519943295769", "rad"),
-    define("°C", "1", "K"),
-    define("°F", "5/9", "°C"),
+    define("°C", "1", "K", "273.15"),
+    define("°F", "5/9", "°C", "-32"),
     define("degF", "1", "°F"),
   ]
 }
