@@ -37,6 +37,8 @@ pub fn Converter.new(take table: Table, definitions: [Definition]) -> Converter
 
 // Works out how to convert values under the label `from` into values under the label `to`.
 pub fn Converter.conversion(self, from: Str, to: Str) -> Conversion fails ConversionError {
+  claim terminates
+
   source = parse(@table, from) catch e { fail :bad_from(e) }
   target = parse(@table, to) catch e { fail :bad_to(e) }
   top = @definitions.expand(source.units) catch _ { fail :too_large }
@@ -78,5 +80,7 @@ pub data Conversion { scale: Number, offset: Number }
 
 // Converts the number that a cell's text has.
 pub fn Conversion.apply(self, cell: Str) -> Number fails NumberError {
+  claim terminates
+
   parse_number(cell).times(@scale).plus(@offset).bounded() catch TooLarge(_) { fail :too_large }
 }

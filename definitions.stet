@@ -41,7 +41,8 @@ DefinitionError is Shown {
 }
 
 // x of `unit` is (x + `offset`) × `size` of `units`. The size takes in the text's prefixes.
-internal data Defined { unit: Text, size: Number, units: Powers<Text>, offset: Number }
+type Defined { unit: Text, size: Number, units: Powers<Text>, offset: Number }
+  claim @size.value().is_positive()
 
 // Each definition comes after those that it rests on, and a unit's rank is its place in that list.
 internal type Definitions {
@@ -49,9 +50,12 @@ internal type Definitions {
   ranks: Map<Text, Size>,
   full_offsets: Map<Text, Number>,
 }
+  claim every _, rank in @ranks { rank < @list.size }
 
 internal fn Definitions.new(table: Table, given: [Definition]) -> Definitions
     fails DefinitionError {
+  claim terminates
+
   var unsorted = List<Defined>(), places = Map<Text, Size>()
   for index, definition in given {
     unit = definition.unit
@@ -124,6 +128,8 @@ internal data Expansion { base_units: Powers<Text>, uses: List<Int> }
 // This is done for each label, and not once for each unit, because the base units of every unit
 // could take memory that's quadratic in the number of definitions.
 internal fn Definitions.expand(self, units: Powers<Text>) -> Expansion fails Overflow {
+  claim if succeeds { result.uses.size == @list.size }
+
   var expansion = Expansion { base_units: Powers.new(), uses: List.filled(@list.size, 0) }
   @multiply(edit expansion, units, 1)
 
@@ -138,6 +144,9 @@ internal fn Definitions.expand(self, units: Powers<Text>) -> Expansion fails Ove
 
 fn Definitions.multiply(self, edit expansion: Expansion, units: Powers<Text>, exponent: Int)
     fails Overflow {
+  proved require expansion.uses.size == @list.size
+  claim expansion.uses.size == @list.size
+
   for power in units.list {
     added = power.exponent.checked_mul(exponent) else fail Overflow {}
     if @ranks.get(power.base) is some(rank) {
@@ -152,6 +161,8 @@ fn Definitions.multiply(self, edit expansion: Expansion, units: Powers<Text>, ex
 // before it's multiplied out.
 internal fn Definitions.ratio(self, top: Expansion, bottom: Expansion) -> Number
     fails Overflow | TooLarge {
+  proved require top.uses.size == @list.size, bottom.uses.size == @list.size
+
   var ratio = Number.whole(1)
   for rank, defined in @list {
     exponent = top.uses[rank].checked_sub(bottom.uses[rank]) else fail Overflow {}

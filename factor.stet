@@ -7,6 +7,7 @@ import ./grammar { fits }
 import ./notation { superscript }
 import ./powers { Overflow, Power, Powers }
 import ./primes { is_prime, multiplicity, prime_factors }
+import ./ratio { Ratio }
 
 // A positive rational number, held as powers of primes. So equal numbers are `==` whatever bases
 // they came from, and a huge exponent takes no more time or memory than a small one.
@@ -140,6 +141,15 @@ pub fn Factor.fraction(self, max_bits: Size = default_max_bits) -> Fraction fail
 pub spec fn Factor.numerator(self) -> Int { side_of(@primes.list, 1) }
 
 pub spec fn Factor.denominator(self) -> Int { side_of(@primes.list, -1) }
+
+internal spec fn Factor.value(self) -> Ratio {
+  claim result.is_positive() by {
+    side_grows(@primes.list, 0, 1)
+    side_grows(@primes.list, 0, -1)
+  }
+
+  Ratio { top: @numerator(), bottom: @denominator() }
+}
 
 // Multiplies out the powers whose exponents have this sign. For the others, `big.power` gives 1.
 spec fn side_of(powers: [Power<u32>], sign: Int) -> Int {

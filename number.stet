@@ -2,17 +2,25 @@
 
 import big { Integer, Nat }
 import ./factor { Factor, TooLarge, default_max_bits }
+import ./ratio { Ratio }
 
 // A fraction in lowest terms, which may be 0 or negative. Equal numbers are `==`.
 pub type Number { pub readonly numerator: Integer, pub readonly denominator: Nat }
   claim @denominator.value() > 0
 
+internal spec fn Number.value(self) -> Ratio {
+  Ratio { top: @numerator.value(), bottom: @denominator.value() }
+}
+
 internal fn Number.whole(n: Int) -> Number {
+  claim result.value() == Ratio { top: n, bottom: 1 }
+
   Number { numerator: Integer.from_int(n), denominator: Nat.from_u64(1) }
 }
 
 internal fn Number.reduced(numerator: Integer, denominator: Nat) -> Number {
-  require not denominator.is_zero()
+  proved require denominator.value() > 0
+  claim result.value().equals(Ratio { top: numerator.value(), bottom: denominator.value() })
 
   (top, bottom, _) = cancel(numerator.magnitude, denominator)
   Number {
@@ -22,17 +30,27 @@ internal fn Number.reduced(numerator: Integer, denominator: Nat) -> Number {
 }
 
 internal fn Number.of_factor(factor: Factor) -> Number fails TooLarge {
+  claim if succeeds {
+    result.value().is_positive() and result.value().equals(factor.value())
+  }
+
   fraction = factor.fraction()
   Number.reduced(fraction.numerator.to_integer(), fraction.denominator)
 }
 
 // Divides both numbers by their greatest common divisor, which it returns last.
 fn cancel(a: Nat, b: Nat) -> (Nat, Nat, Nat) {
+  claim result.0.value() * result.2.value() == a.value()
+  claim result.1.value() * result.2.value() == b.value()
+
   common = a.gcd(b)
   (divide_exactly(a, common), divide_exactly(b, common), common)
 }
 
+// Stet's `gcd` isn't proved, so this checks its answer.
 fn divide_exactly(dividend: Nat, divisor: Nat) -> Nat {
+  claim result.value() * divisor.value() == dividend.value()
+
   if dividend.div_rem(divisor) is some(found) and found.remainder.is_zero() {
     return found.quotient
   }
@@ -40,13 +58,23 @@ fn divide_exactly(dividend: Nat, divisor: Nat) -> Nat {
   panic("a greatest common divisor divides both of its numbers")
 }
 
-pub fn Number.is_zero(self) -> Bool { @numerator.is_zero() }
+pub fn Number.is_zero(self) -> Bool {
+  claim result == (@value().top == 0)
 
-internal fn Number.is_positive(self) -> Bool { @numerator.sign() > 0 }
+  @numerator.is_zero()
+}
+
+internal fn Number.is_positive(self) -> Bool {
+  claim result == @value().is_positive()
+
+  @numerator.sign() > 0
+}
 
 // `times` and `plus` cancel before they multiply. Reducing the result instead would take quadratic
 // time at each step of a long chain of definitions, even where one of the two numbers is short.
 internal fn Number.times(self, other: Number) -> Number {
+  claim result.value().equals(@value().times(other.value()))
+
   (top, other_bottom, _) = cancel(@numerator.magnitude, other.denominator)
   (other_top, bottom, _) = cancel(other.numerator.magnitude, @denominator)
   is_negative = @numerator.negative != other.numerator.negative
@@ -57,7 +85,8 @@ internal fn Number.times(self, other: Number) -> Number {
 }
 
 internal fn Number.over(self, divisor: Number) -> Number {
-  require divisor.is_positive()
+  proved require divisor.value().is_positive()
+  claim result.value().equals(@value().over(divisor.value()))
 
   @times(Number {
     numerator: divisor.denominator.to_integer(),
@@ -66,6 +95,8 @@ internal fn Number.over(self, divisor: Number) -> Number {
 }
 
 internal fn Number.plus(self, other: Number) -> Number {
+  claim result.value().equals(@value().plus(other.value()))
+
   (bottom, other_bottom, common) = cancel(@denominator, other.denominator)
   top = @numerator.mul(other_bottom.to_integer()).add(other.numerator.mul(bottom.to_integer()))
 
@@ -75,12 +106,15 @@ internal fn Number.plus(self, other: Number) -> Number {
 }
 
 internal fn Number.minus(self, other: Number) -> Number {
+  claim result.value().equals(@value().minus(other.value()))
+
   @plus(Number { numerator: other.numerator.neg(), denominator: other.denominator })
 }
 
 // Fails before it does the work, if the answer would be far too long.
 internal fn Number.power(self, exponent: Int) -> Number fails TooLarge {
-  require @is_positive()
+  proved require @value().is_positive()
+  claim if succeeds { result.value() == @value().power(exponent) }
 
   top = raise(@numerator.magnitude, exponent)
   bottom = raise(@denominator, exponent)
@@ -93,6 +127,10 @@ internal fn Number.power(self, exponent: Int) -> Number fails TooLarge {
 
 // Ignores the exponent's sign.
 fn raise(base: Nat, exponent: Int) -> Nat fails TooLarge {
+  claim if succeeds {
+    result.value() == big.power(base.value(), max(exponent, -exponent))
+  }
+
   if base.to_u64() == 1 { return base }
 
   // Each multiplication by the base adds at least this many bits.
@@ -104,6 +142,8 @@ fn raise(base: Nat, exponent: Int) -> Nat fails TooLarge {
 
 // Fails if the number is longer than a factor's fraction may be by default.
 internal fn Number.bounded(take self) -> Number fails TooLarge {
+  claim if succeeds { result == self }
+
   if max(@numerator.magnitude.bit_length(), @denominator.bit_length()) > default_max_bits {
     fail TooLarge { max_bits: default_max_bits }
   }
