@@ -32,11 +32,31 @@ pub type Converter { table: Table, definitions: Definitions }
 // The definitions may come in any order. A unit that has none is a base unit.
 pub fn Converter.new(take table: Table, definitions: [Definition]) -> Converter
     fails DefinitionError {
+  claim if succeeds {
+    identical(result.table, table) and result.definitions.follows(table, definitions)
+  }
+
+  claim terminates
+
   Converter { definitions: Definitions.new(table, definitions), table }
 }
 
 // Works out how to convert values under the label `from` into values under the label `to`.
 pub fn Converter.conversion(self, from: Str, to: Str) -> Conversion fails ConversionError {
+  claim if parse(@table, from) fails error { fails :bad_from(given) and given == error }
+  claim if parse(@table, from) succeeds and parse(@table, to) fails error {
+    fails :bad_to(given) and given == error
+  }
+
+  claim if parse(@table, from) succeeds and parse(@table, to) succeeds {
+    if fails error { error is :different_base_units(_, _) | :too_large }
+  }
+
+  claim if succeeds { @have_same_base_units(from, to) }
+  claim if fails :different_base_units(first, second) {
+    first != second and @has_base_units(from, first) and @has_base_units(to, second)
+  }
+
   claim terminates
 
   source = parse(@table, from) catch e { fail :bad_from(e) }
@@ -66,6 +86,20 @@ pub fn Converter.conversion(self, from: Str, to: Str) -> Conversion fails Conver
     Conversion { scale, offset }
   } catch _ {
     fail :too_large
+  }
+}
+
+// Whether the label can be read, and comes to these powers of base units.
+pub spec fn Converter.has_base_units(self, label: Str, base_units: Powers<Text>) -> Bool {
+  parse(@table, label) returns product and every base: Text {
+    base_units.exponent_of(base) == @definitions.base_exponent(product.units, base)
+  }
+}
+
+// Whether both labels can be read, and come to the same powers of base units.
+pub spec fn Converter.have_same_base_units(self, one: Str, other: Str) -> Bool {
+  parse(@table, one) returns first and parse(@table, other) returns second and every base: Text {
+    @definitions.base_exponent(first.units, base) == @definitions.base_exponent(second.units, base)
   }
 }
 

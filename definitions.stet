@@ -1,10 +1,12 @@
 // The caller's definitions of units, and what a product comes to under them.
 
+part proofs/definitions
+
 import graph { Graph }
 import ./factor { TooLarge }
 import ./number { Number }
 import ./numeral { NumberError, parse_number }
-import ./powers { Overflow, Powers }
+import ./powers { Overflow, Power, Powers }
 import ./problem { ParseError }
 import ./symbols { Table }
 import ./unitsym { parse }
@@ -50,14 +52,20 @@ internal type Definitions {
   ranks: Map<Text, Size>,
   full_offsets: Map<Text, Number>,
 }
-  claim every _, rank in @ranks { rank < @list.size }
+  claim every unit, rank in @ranks { rank < @list.size and @list[rank].unit == unit }
+  claim every rank, defined in @list { @ranks.get(defined.unit) == rank }
+  claim every rank, defined in @list { @are_below(defined.units, rank) }
 
 internal fn Definitions.new(table: Table, given: [Definition]) -> Definitions
     fails DefinitionError {
+  claim if succeeds { result.follows(table, given) }
   claim terminates
 
   var unsorted = List<Defined>(), places = Map<Text, Size>()
   for index, definition in given {
+    invariant unsorted.size == index and are_places(unsorted, places)
+    invariant every i in 0..index { is_read(table, given[i], unsorted[i]) }
+
     unit = definition.unit
     if not table.has_unit(unit) { fail DefinitionError { unit, problem: :not_in_table } }
     if places.has(unit) { fail DefinitionError { unit, problem: :defined_twice } }
@@ -68,22 +76,38 @@ internal fn Definitions.new(table: Table, given: [Definition]) -> Definitions
   }
 
   var definitions = Definitions { list: [], ranks: Map(), full_offsets: Map() }
-  for place in dependency_order(unsorted, places) {
+  order = dependency_order(unsorted, places)
+  for rank, place in order {
+    invariant definitions.list.size == rank
+    invariant every i in 0..rank { definitions.list[i] == unsorted[order[i]] }
+
     defined = unsorted[place]
-    beneath = definitions.full_offset(defined.units)
-    definitions.full_offsets[defined.unit] = defined.offset.plus(beneath.over(defined.size))
-        .bounded() catch _ {
+    definitions.add(defined) catch _ {
       fail DefinitionError { unit: defined.unit, problem: :too_large }
     }
-
-    definitions.ranks[defined.unit] = definitions.list.size
-    definitions.list.push(defined)
   }
 
+  proof all_are_followed(table, given, unsorted, order, definitions)
   definitions
 }
 
+fn Definitions.add(edit self, defined: Defined) fails TooLarge {
+  proved require not defined.rests_on(defined.unit)
+  proved require every earlier in @list {
+    earlier.unit != defined.unit and not earlier.rests_on(defined.unit)
+  }
+
+  claim if succeeds { @list == old @list + [defined] }
+
+  beneath = @full_offset(defined.units).over(defined.size)
+  @full_offsets[defined.unit] = defined.offset.plus(beneath).bounded()
+  @ranks[defined.unit] = @list.size
+  @list.push(defined)
+}
+
 fn read_definition(table: Table, definition: Definition) -> Defined fails DefinitionProblem {
+  claim if succeeds { is_read(table, definition, result) }
+
   number = parse_number(definition.number) catch e { fail :bad_number(e) }
   if not number.is_positive() { fail :not_positive }
   product = parse(table, definition.text) catch e { fail :bad_text(e) }
@@ -95,20 +119,31 @@ fn read_definition(table: Table, definition: Definition) -> Defined fails Defini
 // Lists the definitions' places, with each after those of the units in its product.
 fn dependency_order(unsorted: [Defined], places: Map<Text, Size>) -> List<u32>
     fails DefinitionError {
+  proved require are_places(unsorted, places)
+  claim if succeeds { is_dependency_order(unsorted, result) }
+
   var edges = List<(Int, Int)>()
   for index, defined in unsorted {
-    for power in defined.units.list {
+    invariant every i in 0..index { has_edges(edges, places, i, unsorted[i].units.list) }
+
+    for done, power in defined.units.list {
+      invariant every i in 0..index { has_edges(edges, places, i, unsorted[i].units.list) }
+      invariant has_edges(edges, places, index, defined.units.list[..done])
+
       if places.get(power.base) is some(place) { edges.push((index, place)) }
     }
   }
 
   needs =
     Graph.from_edges(unsorted.size, edges) else panic("the definitions have 2³⁰ symbols or fewer")
-  needs.reverse_toposort() catch cycle {
+  order = needs.reverse_toposort() catch cycle {
     place = cycle.nodes.first() else panic("a cycle has a node")
     defined = unsorted.get(place) else panic("a cycle's nodes are in its graph")
     fail DefinitionError { unit: defined.unit, problem: :rests_on_itself }
   }
+
+  proof each_comes_once(order)
+  order
 }
 
 // Returns how far above the base units' zero these units have theirs, counted in their own steps.
@@ -129,28 +164,70 @@ internal data Expansion { base_units: Powers<Text>, uses: List<Int> }
 // could take memory that's quadratic in the number of definitions.
 internal fn Definitions.expand(self, units: Powers<Text>) -> Expansion fails Overflow {
   claim if succeeds { result.uses.size == @list.size }
+  claim if succeeds {
+    every base: Text {
+      result.base_units.exponent_of(base) == @base_exponent(units, base)
+    }
+  }
 
   var expansion = Expansion { base_units: Powers.new(), uses: List.filled(@list.size, 0) }
-  @multiply(edit expansion, units, 1)
+  @multiply(edit expansion, units, 1, proof_only(@list.size))
 
   // Only a higher rank can rest on a unit, so its exponent is complete by the time it's reached.
   for rank, defined in reverse @list {
+    invariant expansion.uses.size == @list.size
+    invariant every base: Text { @total(expansion, rank, base) == @base_exponent(units, base) }
+
+    prove every base: Text {
+      @unit_exponent(defined.unit, base) == @base_exponent(defined.units, base)
+    } by {
+      limit_is_ignored(self, defined.units.list, base, rank)
+    }
+
     exponent = expansion.uses[rank]
-    if exponent != 0 { @multiply(edit expansion, defined.units, exponent) }
+    if exponent != 0 {
+      @multiply(edit expansion, defined.units, exponent, proof_only(rank))
+    }
   }
 
   expansion
 }
 
-fn Definitions.multiply(self, edit expansion: Expansion, units: Powers<Text>, exponent: Int)
-    fails Overflow {
-  proved require expansion.uses.size == @list.size
+fn Definitions.multiply(
+  self,
+  edit expansion: Expansion,
+  units: Powers<Text>,
+  exponent: Int,
+  limit: ProofOnly<Int>,
+) fails Overflow {
+  proved require expansion.uses.size == @list.size,
+    0 <= limit <= @list.size,
+    @are_below(units, limit)
   claim expansion.uses.size == @list.size
+  claim if succeeds {
+    every base: Text {
+      @total(expansion, limit, base)
+        == @total(old expansion, limit, base) + @base_exponent(units, base) * exponent
+    }
+  }
 
-  for power in units.list {
+  for index, power in units.list {
+    invariant expansion.uses.size == @list.size
+    invariant every base: Text {
+      @total(expansion, limit, base)
+        == @total(old expansion, limit, base) + @sum_of(units.list[..index], base) * exponent
+    }
+
+    spec before = expansion
     added = power.exponent.checked_mul(exponent) else fail Overflow {}
     if @ranks.get(power.base) is some(rank) {
       expansion.uses[rank] = expansion.uses[rank].checked_add(added) else fail Overflow {}
+      prove every base: Text {
+        @pending(expansion.uses, limit, base)
+          == @pending(before.uses, limit, base) + @unit_exponent(power.base, base) * added
+      } by {
+        one_use_changes(self, before.uses, expansion.uses, rank, limit, base)
+      }
     } else {
       expansion.base_units.multiply(power.base, added)
     }
@@ -170,4 +247,30 @@ internal fn Definitions.ratio(self, top: Expansion, bottom: Expansion) -> Number
   }
 
   ratio
+}
+
+// The exponent of a base unit in what one unit comes to.
+internal spec fn Definitions.unit_exponent(self, unit: Text, base: Text) -> Int {
+  rank = @ranks.get(unit) else return Int(unit == base)
+  @sum_below(@list[rank].units.list, base, rank)
+}
+
+// The exponent of a base unit in what a product's units come to.
+internal spec fn Definitions.base_exponent(self, units: Powers<Text>, base: Text) -> Int {
+  @sum_of(units.list, base)
+}
+
+// Whether each unit that the caller defined comes to the base units of its text, and any other unit
+// to itself. That settles `unit_exponent`, without a word about ranks.
+internal spec fn Definitions.follows(self, table: Table, given: [Definition]) -> Bool {
+  (every definition in given {
+    parse(table, definition.text) returns product and every base: Text {
+      @unit_exponent(definition.unit, base) == @base_exponent(product.units, base)
+    }
+  })
+    and every unit: Text {
+      if not given.any(definition => definition.unit == unit) {
+        every base: Text { @unit_exponent(unit, base) == Int(unit == base) }
+      }
+    }
 }

@@ -10,7 +10,7 @@ import ./grammar {
 }
 import ./powers { Powers }
 import ./primes { is_prime, multiplicity }
-import ./unitsym { Prefix, Product, Reading, Table, Unit, parse, terms }
+import ./unitsym { Converter, Prefix, Product, Reading, Table, Unit, parse, terms }
 
 // The first three are worded without grammar.stet, so a mistake there would show here.
 
@@ -100,6 +100,17 @@ pub proof fn product_is_canonical(a: Product, b: Product) {
 
   powers_are_canonical(a.units, b.units)
   powers_are_canonical(a.factor.primes, b.factor.primes)
+}
+
+// Labels that have the same base units are converted, unless that's too large.
+pub proof fn like_labels_convert(converter: Converter, from: Str, to: Str) {
+  require converter.have_same_base_units(from, to)
+
+  claim if converter.conversion(from, to) fails error { error is :too_large }
+
+  if converter.conversion(from, to) fails :different_base_units(first, second) {
+    powers_are_canonical(first, second)
+  }
 }
 
 proof fn powers_are_canonical<Base: Ordered + Equal + Owned + Copy>(
