@@ -1,11 +1,12 @@
 // Converts values from one label to another.
 
 import ./definitions { Definition, DefinitionError, Definitions }
-import ./factor { Factor, TooLarge }
+import ./factor { Factor, TooLarge, factors_divide }
 import ./number { Number }
 import ./numeral { NumberError, parse_number }
 import ./powers { Overflow, Powers }
 import ./problem { ParseError }
+import ./ratio { Ratio, same_quotient }
 import ./symbols { Table }
 import ./unitsym { parse }
 
@@ -104,9 +105,14 @@ pub spec fn Converter.have_same_base_units(self, one: Str, other: Str) -> Bool {
 }
 
 fn prefix_ratio(top: Factor, bottom: Factor) -> Number fails Overflow | TooLarge {
+  claim if succeeds { result.value().times(bottom.value()).equals(top.value()) }
+
   var quotient = copy top
   quotient.multiply(bottom, -1)
-  Number.of_factor(quotient)
+  ratio = Number.of_factor(quotient)
+  proof factors_divide(quotient, top, bottom)
+  proof same_quotient(ratio.value(), quotient.value(), top.value(), bottom.value())
+  ratio
 }
 
 // The new value is the old one times `scale`, plus `offset`.

@@ -8,6 +8,7 @@ import ./number { Number }
 import ./numeral { NumberError, parse_number }
 import ./powers { Overflow, Power, Powers }
 import ./problem { ParseError }
+import ./ratio { Ratio, quotient_grows, same_quotient }
 import ./symbols { Table }
 import ./unitsym { parse }
 
@@ -239,14 +240,31 @@ fn Definitions.multiply(
 internal fn Definitions.ratio(self, top: Expansion, bottom: Expansion) -> Number
     fails Overflow | TooLarge {
   proved require top.uses.size == @list.size, bottom.uses.size == @list.size
+  claim if succeeds {
+    result.value().times(@size_of(bottom.uses)).equals(@size_of(top.uses))
+  }
 
   var ratio = Number.whole(1)
   for rank, defined in @list {
+    invariant ratio.value().times(@size_of(bottom.uses[..rank])).equals(@size_of(top.uses[..rank]))
+
+    spec before = ratio.value()
     exponent = top.uses[rank].checked_sub(bottom.uses[rank]) else fail Overflow {}
     if exponent != 0 { ratio = ratio.times(defined.size.power(exponent)).bounded() }
+    proof ratio_grows(self, before, ratio.value(), top.uses[..rank + 1], bottom.uses[..rank + 1])
   }
 
   ratio
+}
+
+// Multiplies out each definition's size, to the power that `uses` has at its rank.
+internal spec fn Definitions.size_of(self, uses: [Int]) -> Ratio {
+  decreases uses.size
+  claim result.is_positive()
+
+  if not (0 < uses.size <= @list.size) { return Ratio { top: 1, bottom: 1 } }
+  rank = uses.size - 1
+  @size_of(uses[..rank]).times(@list[rank].size.value().power(uses[rank]))
 }
 
 // The exponent of a base unit in what one unit comes to.

@@ -7,7 +7,7 @@ import ./grammar { fits }
 import ./notation { superscript }
 import ./powers { Overflow, Power, Powers }
 import ./primes { is_prime, multiplicity, prime_factors }
-import ./ratio { Ratio }
+import ./ratio { Ratio, quotient_grows }
 
 // A positive rational number, held as powers of primes. So equal numbers are `==` whatever bases
 // they came from, and a huge exponent takes no more time or memory than a small one.

@@ -34,3 +34,55 @@ internal spec fn Ratio.power(self, exponent: Int) -> Ratio {
     Ratio { top: big.power(@top, exponent), bottom: big.power(@bottom, exponent) }
   }
 }
+
+internal proof fn equals_is_transitive(a: Ratio, b: Ratio, c: Ratio) {
+  require a.equals(b), b.equals(c), b.bottom > 0
+  claim a.equals(c)
+
+  prove (a.top * c.bottom - c.top * a.bottom) * b.bottom == 0
+}
+
+// A quotient can be replaced by one that's equal to it.
+internal proof fn same_quotient(new: Ratio, quotient: Ratio, top: Ratio, bottom: Ratio) {
+  require new.equals(quotient),
+    quotient.times(bottom).equals(top),
+    quotient.bottom > 0,
+    bottom.bottom > 0
+  claim new.times(bottom).equals(top)
+
+  equals_is_transitive(new.times(bottom), quotient.times(bottom), top)
+}
+
+// A quotient stays one when each of its three numbers is multiplied by a power of the same base.
+internal proof fn quotient_grows(
+  quotient: Ratio,
+  top: Ratio,
+  bottom: Ratio,
+  base: Ratio,
+  m: Int,
+  n: Int,
+) {
+  require quotient.times(bottom).equals(top)
+  claim quotient
+    .times(base.power(m - n))
+    .times(bottom.times(base.power(n)))
+    .equals(top.times(base.power(m)))
+
+  powers_multiply(base, m - n, n)
+}
+
+proof fn powers_multiply(base: Ratio, m: Int, n: Int) {
+  claim base.power(m).times(base.power(n)).equals(base.power(m + n))
+
+  // Of the three exponents, the largest is the sum of the others, if their signs are ignored.
+  (x, y) = if (m < 0) == (n < 0) {
+    (m, n)
+  } else if (m < 0) == (m + n < 0) {
+    (m + n, n)
+  } else {
+    (m + n, m)
+  }
+
+  big.exponents_add(base.top, max(x, -x), max(y, -y))
+  big.exponents_add(base.bottom, max(x, -x), max(y, -y))
+}

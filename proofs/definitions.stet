@@ -160,3 +160,37 @@ proof fn one_use_changes(
     one_use_changes(definitions, before, after, rank, limit - 1, base)
   }
 }
+
+proof fn ratio_grows(
+  definitions: Definitions,
+  before: Ratio,
+  after: Ratio,
+  top: [Int],
+  bottom: [Int],
+) {
+  spec rank = top.size - 1
+
+  require 0 < top.size <= definitions.list.size, bottom.size == top.size, before.bottom > 0
+  require before.times(definitions.size_of(bottom[..rank])).equals(definitions.size_of(top[..rank]))
+  require after.equals(
+    before.times(definitions.list[rank].size.value().power(top[rank] - bottom[rank]))
+  )
+
+  claim after.times(definitions.size_of(bottom)).equals(definitions.size_of(top))
+
+  size = definitions.list[rank].size.value()
+  quotient_grows(
+    before,
+    definitions.size_of(top[..rank]),
+    definitions.size_of(bottom[..rank]),
+    size,
+    top[rank],
+    bottom[rank],
+  )
+  same_quotient(
+    after,
+    before.times(size.power(top[rank] - bottom[rank])),
+    definitions.size_of(top),
+    definitions.size_of(bottom),
+  )
+}
