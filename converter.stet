@@ -1,12 +1,14 @@
 // Converts values from one label to another.
 
+part proofs/converter
+
 import ./definitions { Definition, DefinitionError, Definitions }
 import ./factor { Factor, TooLarge, factors_divide }
 import ./number { Number }
 import ./numeral { NumberError, parse_number }
 import ./powers { Overflow, Powers }
 import ./problem { ParseError }
-import ./ratio { Ratio, same_quotient }
+import ./ratio { Ratio, equals_is_transitive, plus_keeps_equals, same_quotient, times_keeps_equals }
 import ./symbols { Table }
 import ./unitsym { parse }
 
@@ -58,6 +60,7 @@ pub fn Converter.conversion(self, from: Str, to: Str) -> Conversion fails Conver
     first != second and @has_base_units(from, first) and @has_base_units(to, second)
   }
 
+  claim if succeeds { result.links(@gauge(from), @gauge(to)) }
   claim terminates
 
   source = parse(@table, from) catch e { fail :bad_from(e) }
@@ -71,23 +74,74 @@ pub fn Converter.conversion(self, from: Str, to: Str) -> Conversion fails Conver
   {
     // These two convert between the labels' whole units, without their prefixes.
     ratio = @definitions.ratio(top, bottom)
-    shift = @definitions.full_offset(source.units)
-      .times(ratio)
-      .minus(@definitions.full_offset(target.units))
+    carried = @definitions.full_offset(source.units).times(ratio)
+    shift = carried.minus(@definitions.full_offset(target.units))
 
-    scale = prefix_ratio(source.factor, target.factor).times(ratio).bounded()
+    prefixes = prefix_ratio(source.factor, target.factor)
+    scale = prefixes.times(ratio).bounded()
+    proof scale_is_right(@gauge(from), @gauge(to), prefixes.value(), ratio.value(), scale.value())
 
-    // With no shift, the target's prefixes needn't be small enough to multiply out.
-    offset = if shift.is_zero() {
-      shift
-    } else {
-      shift.over(Number.of_factor(target.factor)).bounded()
-    }
-
+    offset = in_prefixed_units(shift, target.factor)
+    proof offset_is_right(
+      @gauge(from),
+      @gauge(to),
+      ratio.value(),
+      carried.value(),
+      shift.value(),
+      offset.value(),
+    )
     Conversion { scale, offset }
   } catch _ {
     fail :too_large
   }
+}
+
+fn prefix_ratio(top: Factor, bottom: Factor) -> Number fails Overflow | TooLarge {
+  claim if succeeds { result.value().times(bottom.value()).equals(top.value()) }
+
+  var quotient = copy top
+  quotient.multiply(bottom, -1)
+  ratio = Number.of_factor(quotient)
+  proof factors_divide(quotient, top, bottom)
+  proof same_quotient(ratio.value(), quotient.value(), top.value(), bottom.value())
+  ratio
+}
+
+fn in_prefixed_units(number: Number, prefixes: Factor) -> Number fails TooLarge {
+  claim if succeeds {
+    result.value().times(prefixes.value()).equals(number.value())
+  }
+
+  // For 0, the prefixes needn't be small enough to multiply out.
+  if number.is_zero() { return number }
+
+  divisor = Number.of_factor(prefixes)
+  quotient = number.over(divisor).bounded()
+  proof division_is_undone(quotient.value(), number.value(), divisor.value(), prefixes.value())
+  quotient
+}
+
+// The new value is the old one times `scale`, plus `offset`.
+pub data Conversion { scale: Number, offset: Number }
+
+// Converts the number that a cell's text has.
+pub fn Conversion.apply(self, cell: Str) -> Number fails NumberError {
+  claim if succeeds {
+    parse_number(cell) returns given
+      and result.value().equals(given.value().times(@scale.value()).plus(@offset.value()))
+  }
+
+  claim terminates
+
+  number = parse_number(cell)
+  scaled = number.times(@scale)
+  sum = scaled.plus(@offset)
+  proof equals_is_transitive(
+    sum.value(),
+    scaled.value().plus(@offset.value()),
+    number.value().times(@scale.value()).plus(@offset.value()),
+  )
+  sum.bounded() catch _ { fail :too_large }
 }
 
 // Whether the label can be read, and comes to these powers of base units.
@@ -104,23 +158,31 @@ pub spec fn Converter.have_same_base_units(self, one: Str, other: Str) -> Bool {
   }
 }
 
-fn prefix_ratio(top: Factor, bottom: Factor) -> Number fails Overflow | TooLarge {
-  claim if succeeds { result.value().times(bottom.value()).equals(top.value()) }
+// How a label's values are turned into base units.
+internal spec data Gauge { prefixes: Ratio, offset: Ratio, size: Ratio }
 
-  var quotient = copy top
-  quotient.multiply(bottom, -1)
-  ratio = Number.of_factor(quotient)
-  proof factors_divide(quotient, top, bottom)
-  proof same_quotient(ratio.value(), quotient.value(), top.value(), bottom.value())
-  ratio
+internal spec fn Gauge.amount(self, value: Ratio) -> Ratio {
+  opaque
+
+  claim if @is_valid() and value.bottom > 0 { result.bottom > 0 }
+
+  value.times(@prefixes).plus(@offset).times(@size)
 }
 
-// The new value is the old one times `scale`, plus `offset`.
-pub data Conversion { scale: Number, offset: Number }
+// It depends on just the one label, which is why the way that a value takes doesn't matter.
+internal spec fn Converter.gauge(self, label: Str) -> Gauge {
+  opaque
 
-// Converts the number that a cell's text has.
-pub fn Conversion.apply(self, cell: Str) -> Number fails NumberError {
-  claim terminates
+  claim result.is_valid()
 
-  parse_number(cell).times(@scale).plus(@offset).bounded() catch TooLarge(_) { fail :too_large }
+  if parse(@table, label) returns product and @definitions.expand(product.units) returns expansion {
+    return Gauge {
+      prefixes: product.factor.value(),
+      offset: @definitions.full_offset(product.units).value(),
+      size: @definitions.size_of(expansion.uses),
+    }
+  }
+
+  one = Ratio { top: 1, bottom: 1 }
+  Gauge { prefixes: one, offset: one, size: one }  // Such a label is never converted.
 }

@@ -9,6 +9,8 @@ pub type Number { pub readonly numerator: Integer, pub readonly denominator: Nat
   claim @denominator.value() > 0
 
 internal spec fn Number.value(self) -> Ratio {
+  claim result.bottom > 0
+
   Ratio { top: @numerator.value(), bottom: @denominator.value() }
 }
 

@@ -2,15 +2,19 @@
 
 part proofs/laws
 
+import ./converter {
+  are_same_amount, keeps_amount, same_amount_is_same_value, same_amount_is_transitive,
+}
 import ./factor { Factor }
 import ./grammar {
   Kind, Part, digit_value, number_at, after_all, after_char, after_spaces, base_end, char_at,
   digits_at, exponent_at, has_unclear_slash, inside, is_at, is_well_formed, join_at, parts_from,
   parts_of, power_sign_end, product_end,
 }
+import ./numeral { parse_number }
 import ./powers { Powers }
 import ./primes { is_prime, multiplicity }
-import ./unitsym { Converter, Prefix, Product, Reading, Table, Unit, parse, terms }
+import ./unitsym { Converter, Number, Prefix, Product, Reading, Table, Unit, parse, terms }
 
 // The first three are worded without grammar.stet, so a mistake there would show here.
 
@@ -100,6 +104,92 @@ pub proof fn product_is_canonical(a: Product, b: Product) {
 
   powers_are_canonical(a.units, b.units)
   powers_are_canonical(a.factor.primes, b.factor.primes)
+}
+
+// Converting there and back gives exactly the value that it began with. The text `halfway`
+// has the first conversion's result.
+pub proof fn round_trip_is_exact(
+  converter: Converter,
+  from: Str,
+  to: Str,
+  cell: Str,
+  halfway: Str,
+  restored: Number,
+) {
+  require parse_number(halfway) returns converted
+    and converter.conversion(from, to) returns conversion
+    and conversion.apply(cell) returns number
+    and number == converted
+  require converter.conversion(to, from) returns conversion
+    and conversion.apply(halfway) returns number
+    and number == restored
+
+  claim parse_number(cell) returns original and restored.value().equals(original.value())
+
+  if parse_number(cell) returns original and parse_number(halfway) returns converted {
+    amount_is_kept(converter, from, to, cell, converted)
+    amount_is_kept(converter, to, from, halfway, restored)
+    start = converter.gauge(from)
+    same_amount_is_transitive(
+      start,
+      original.value(),
+      converter.gauge(to),
+      converted.value(),
+      start,
+      restored.value(),
+    )
+    same_amount_is_same_value(start, original.value(), restored.value())
+  }
+}
+
+// Going by way of a third label gives the same as going directly.
+pub proof fn third_label_changes_nothing(
+  converter: Converter,
+  from: Str,
+  via: Str,
+  to: Str,
+  cell: Str,
+  halfway: Str,
+  indirectly: Number,
+  directly: Number,
+) {
+  require parse_number(halfway) returns converted
+    and converter.conversion(from, via) returns conversion
+    and conversion.apply(cell) returns number
+    and number == converted
+  require converter.conversion(via, to) returns conversion
+    and conversion.apply(halfway) returns number
+    and number == indirectly
+  require converter.conversion(from, to) returns conversion
+    and conversion.apply(cell) returns number
+    and number == directly
+
+  claim indirectly.value().equals(directly.value())
+
+  if parse_number(cell) returns original and parse_number(halfway) returns converted {
+    amount_is_kept(converter, from, via, cell, converted)
+    amount_is_kept(converter, via, to, halfway, indirectly)
+    amount_is_kept(converter, from, to, cell, directly)
+    start = converter.gauge(from)
+    end = converter.gauge(to)
+    same_amount_is_transitive(
+      start,
+      original.value(),
+      converter.gauge(via),
+      converted.value(),
+      end,
+      indirectly.value(),
+    )
+    same_amount_is_transitive(
+      end,
+      directly.value(),
+      start,
+      original.value(),
+      end,
+      indirectly.value(),
+    )
+    same_amount_is_same_value(end, directly.value(), indirectly.value())
+  }
 }
 
 // Labels that have the same base units are converted, unless that's too large.

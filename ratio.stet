@@ -42,6 +42,22 @@ internal proof fn equals_is_transitive(a: Ratio, b: Ratio, c: Ratio) {
   prove (a.top * c.bottom - c.top * a.bottom) * b.bottom == 0
 }
 
+internal proof fn times_keeps_equals(a: Ratio, b: Ratio, other: Ratio) {
+  require other.is_positive()
+  claim a.times(other).equals(b.times(other)) == a.equals(b)
+
+  prove a.times(other).top * b.times(other).bottom - b.times(other).top * a.times(other).bottom
+    == (a.top * b.bottom - b.top * a.bottom) * (other.top * other.bottom)
+}
+
+internal proof fn plus_keeps_equals(a: Ratio, b: Ratio, other: Ratio) {
+  require other.bottom > 0
+  claim a.plus(other).equals(b.plus(other)) == a.equals(b)
+
+  prove a.plus(other).top * b.plus(other).bottom - b.plus(other).top * a.plus(other).bottom
+    == (a.top * b.bottom - b.top * a.bottom) * (other.bottom * other.bottom)
+}
+
 // A quotient can be replaced by one that's equal to it.
 internal proof fn same_quotient(new: Ratio, quotient: Ratio, top: Ratio, bottom: Ratio) {
   require new.equals(quotient),

@@ -205,3 +205,32 @@ proof fn million(factor: Factor) {
   prove every power in list { factor.exponent_of(power.base) == power.exponent }
   prove every power in list { power.exponent == 6 and power.base is 2 | 5 }
 }
+
+proof fn amount_is_kept(converter: Converter, from: Str, to: Str, cell: Str, converted: Number) {
+  require converter.conversion(from, to) returns conversion
+    and conversion.apply(cell) returns number
+    and number == converted
+  claim parse_number(cell) returns original
+    and are_same_amount(
+      converter.gauge(from),
+      original.value(),
+      converter.gauge(to),
+      converted.value(),
+    )
+    and are_same_amount(
+      converter.gauge(to),
+      converted.value(),
+      converter.gauge(from),
+      original.value(),
+    )
+
+  if converter.conversion(from, to) returns conversion and parse_number(cell) returns original {
+    keeps_amount(
+      conversion,
+      converter.gauge(from),
+      converter.gauge(to),
+      original.value(),
+      converted.value(),
+    )
+  }
+}
