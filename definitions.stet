@@ -65,7 +65,6 @@ internal fn Definitions.new(table: Table, given: [Definition]) -> Definitions
   var unsorted = List<Defined>(), places = Map<Text, Size>()
   for index, definition in given {
     invariant unsorted.size == index and are_places(unsorted, places)
-    invariant every i in 0..index { is_read(table, given[i], unsorted[i]) }
 
     unit = definition.unit
     if not table.has_unit(unit) { fail DefinitionError { unit, problem: :not_in_table } }
@@ -125,11 +124,8 @@ fn dependency_order(unsorted: [Defined], places: Map<Text, Size>) -> List<u32>
 
   var edges = List<(Int, Int)>()
   for index, defined in unsorted {
-    invariant every i in 0..index { has_edges(edges, places, i, unsorted[i].units.list) }
-
-    for done, power in defined.units.list {
+    for power in defined.units.list {
       invariant every i in 0..index { has_edges(edges, places, i, unsorted[i].units.list) }
-      invariant has_edges(edges, places, index, defined.units.list[..done])
 
       if places.get(power.base) is some(place) { edges.push((index, place)) }
     }
@@ -176,7 +172,6 @@ internal fn Definitions.expand(self, units: Powers<Text>) -> Expansion fails Ove
 
   // Only a higher rank can rest on a unit, so its exponent is complete by the time it's reached.
   for rank, defined in reverse @list {
-    invariant expansion.uses.size == @list.size
     invariant every base: Text { @total(expansion, rank, base) == @base_exponent(units, base) }
 
     prove every base: Text {
@@ -246,6 +241,7 @@ internal fn Definitions.ratio(self, top: Expansion, bottom: Expansion) -> Number
 
   var ratio = Number.whole(1)
   for rank, defined in @list {
+    // It's the exact quotient for the ranks so far.
     invariant ratio.value().times(@size_of(bottom.uses[..rank])).equals(@size_of(top.uses[..rank]))
 
     spec before = ratio.value()

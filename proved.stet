@@ -167,6 +167,7 @@ pub proof fn third_label_changes_nothing(
   claim indirectly.value().equals(directly.value())
 
   if parse_number(cell) returns original and parse_number(halfway) returns converted {
+    // Each of the three conversions keeps the amount of base units, and that settles the value.
     amount_is_kept(converter, from, via, cell, converted)
     amount_is_kept(converter, via, to, halfway, indirectly)
     amount_is_kept(converter, from, to, cell, directly)

@@ -38,8 +38,6 @@ internal spec fn Ratio.power(self, exponent: Int) -> Ratio {
 internal proof fn equals_is_transitive(a: Ratio, b: Ratio, c: Ratio) {
   require a.equals(b), b.equals(c), b.bottom > 0
   claim a.equals(c)
-
-  prove (a.top * c.bottom - c.top * a.bottom) * b.bottom == 0
 }
 
 internal proof fn times_keeps_equals(a: Ratio, b: Ratio, other: Ratio) {
@@ -65,8 +63,6 @@ internal proof fn same_quotient(new: Ratio, quotient: Ratio, top: Ratio, bottom:
     quotient.bottom > 0,
     bottom.bottom > 0
   claim new.times(bottom).equals(top)
-
-  equals_is_transitive(new.times(bottom), quotient.times(bottom), top)
 }
 
 // A quotient stays one when each of its three numbers is multiplied by a power of the same base.

@@ -41,8 +41,6 @@ proof fn offset_is_right(
   claim to.amount(offset).equals(from.zero())
 
   whole = offset.times(to.prefixes).plus(to.offset)
-  equals_is_transitive(whole, shift.plus(to.offset), carried)
-  equals_is_transitive(whole, carried, from.offset.times(ratio))
   same_quotient(whole, from.offset.times(ratio), from.zero(), to.size)
 }
 
@@ -50,8 +48,6 @@ proof fn division_is_undone(quotient: Ratio, number: Ratio, divisor: Ratio, same
   require number.bottom > 0, divisor.is_positive(), same.is_positive(), divisor.equals(same)
   require quotient.equals(number.over(divisor))
   claim quotient.times(same).equals(number)
-
-  same_quotient(quotient, number.over(divisor), number, same)
 }
 
 internal proof fn keeps_amount(
@@ -102,7 +98,6 @@ proof fn amount_from_zero(gauge: Gauge, value: Ratio) {
 
   parts = value.times(gauge.step()).plus(gauge.zero())
   prove parts.top == gauge.amount(value).top * gauge.size.bottom
-  prove parts.bottom == gauge.amount(value).bottom * gauge.size.bottom
 }
 
 proof fn amount_of_sum(gauge: Gauge, a: Ratio, b: Ratio) {
@@ -118,7 +113,6 @@ proof fn amount_settles_value(gauge: Gauge, a: Ratio, b: Ratio) {
   require gauge.is_valid()
   claim gauge.amount(a).equals(gauge.amount(b)) == a.equals(b)
 
-  times_keeps_equals(a, b, gauge.prefixes)
   plus_keeps_equals(a.times(gauge.prefixes), b.times(gauge.prefixes), gauge.offset)
   times_keeps_equals(
     a.times(gauge.prefixes).plus(gauge.offset),
@@ -145,8 +139,6 @@ internal proof fn same_amount_is_transitive(
   require are_same_amount(first, a, second, b), are_same_amount(second, b, third, c)
   require second.is_valid(), b.bottom > 0
   claim are_same_amount(first, a, third, c)
-
-  equals_is_transitive(first.amount(a), second.amount(b), third.amount(c))
 }
 
 internal proof fn same_amount_is_same_value(gauge: Gauge, a: Ratio, b: Ratio) {

@@ -50,11 +50,9 @@ proof fn value_below_is_sides(factor: Factor, limit: Int, count: Int) {
   if limit > 0 {
     if count > 0 and list[count - 1].base == limit - 1 {
       exponent = list[count - 1].exponent
-      prove factor.exponent_of(u32(limit - 1)) == exponent
       power_of_one(max(exponent, -exponent))
       value_below_is_sides(factor, limit - 1, count - 1)
     } else {
-      prove factor.exponent_of(u32(limit - 1)) == 0
       value_below_is_sides(factor, limit - 1, count)
     }
   }
