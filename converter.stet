@@ -124,6 +124,11 @@ fn in_prefixed_units(number: Number, prefixes: Factor) -> Number fails TooLarge 
 // The new value is the old one times `scale`, plus `offset`.
 pub data Conversion { scale: Number, offset: Number }
 
+// Returns the conversion for differences, such as a rise in temperature, which use the scale alone.
+pub fn Conversion.without_offset(self) -> Conversion {
+  Conversion { scale: @scale, offset: Number.whole(0) }
+}
+
 // Converts the number that a cell's text has.
 pub fn Conversion.apply(self, cell: Str) -> Number fails NumberError {
   claim if succeeds {

@@ -56,6 +56,11 @@ test "a temperature is converted with its offset" {
   expect to_celsius.apply("32").to_float() == 0.0
 }
 
+test "a difference of temperatures uses the scale alone" {
+  to_celsius = between("°F", "°C")
+  expect "{to_celsius.without_offset().apply("9")} {to_celsius.apply("9")}" == "5 -115/9"
+}
+
 test "a definition's text has an offset just where a label would" {
   converter = lab_with([define("x", "2", "k°C m/m", "1"), define("y", "1", "°C min/s")])
   expect "{converter.conversion("x", "K").apply("0")}" == "45463/20"
