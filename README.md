@@ -1,6 +1,6 @@
 # unitsym
 
-A Stet package that reads compound unit text, such as `kg·m/s²`, `mL/min`, `kW h` or `J/(mol K)`. You supply the units and prefixes. It decides where each prefix ends, and returns a canonical product of units with an exact factor.
+A Stet package that reads compound unit text, such as `kg·m/s²`, `mL/min`, `kW h` or `J/(mol K)`. You supply the units and prefixes. It decides where each prefix ends, and returns a canonical product of units with an exact factor. If you also define your units, it converts values from one label to another, exactly.
 
 Add it with `stet add PATH/TO/THIS/FOLDER local/unitsym`, and then:
 
@@ -51,9 +51,62 @@ demo/main.stet is a longer example, which reads the labels that you give it as a
 
 No character is ever skipped or swapped to make a symbol fit, so **removing a file's byte order mark is the importer's job.** The message for an unknown symbol ends with the code points of any characters outside ASCII, as in `(it has U+FEFF)`. That shows a byte order mark, a zero-width space, or an ohm sign where your table has the Greek omega.
 
-It doesn't convert between units or know their dimensions, so `J` and `N·m` are different products.
+Definitions don't change how a label is read, so `J` and `N·m` are different products, even where one converts to the other.
 
 It's made for tables of ordinary size. A symbol's time grows with the number of prefixes, and with the number of different units before it in the text. The time for `collisions` grows with the units times the square of the prefixes.
+
+## Converting a column
+Define each unit that isn't a base unit, in any order. Then get a conversion once for a column, and apply it to each cell.
+
+```stet
+import local/unitsym { Converter, Definition, Prefix, Table, Unit }
+
+fn main() {
+  symbols = ["m", "g", "mol", "K", "L", "°C", "°F"]
+  table = Table.new(
+    symbols.map(symbol => Unit { symbol, accepts: :any_prefix }),
+    [Prefix { symbol: "d", exponent: -1 }, Prefix { symbol: "m", exponent: -3 }],
+  )
+
+  converter = Converter.new(table, [
+    Definition { unit: "L", number: "1", text: "dm³" },
+    Definition { unit: "°C", number: "1", text: "K", offset: "273.15" },
+    Definition { unit: "°F", number: "5/9", text: "°C", offset: "-32" },
+  ])
+
+  to_celsius = converter.conversion("°F", "°C")
+  Console.print("{to_celsius.scale} {to_celsius.offset}")  // 5/9 -160/9
+
+  for cell in ["98.6", "100", "n/a"] {
+    value = to_celsius.apply(cell) catch e {
+      Console.print("{cell}: {e}")  // n/a: expected a number, such as 60, -2.54, 1.6e-19 or 5/9
+      continue
+    }
+
+    // 37 is about 37, and 340/9 is about 37.77777777777778
+    if value.to_float() is some(nearest) { Console.print("{value} is about {nearest}") }
+  }
+
+  _ = converter.conversion("mg/dL", "mmol/L") catch e {
+    Console.print("{e}")  // the labels have different base units, "g·m⁻³" and "m⁻³·mol"
+  }
+}
+```
+
+| Call | What it does |
+|-|-|
+| `Converter.new(table, definitions)` | Checks the definitions, or fails with a `DefinitionError`, which has a unit and a `DefinitionProblem`. x of a unit is (x + `offset`) × `number` of its `text`. The number has to be positive, and the offset is 0 unless you give one. |
+| `converter.conversion(from, to)` | Returns a `Conversion`, in which the new value is the old one × `scale` + `offset`. Or it fails with a `ConversionError`: `bad_from` or `bad_to` with the label's `ParseError`, `different_base_units` with both products, or `too_large`. |
+| `conversion.apply(cell)` | Reads a number's text and returns the converted `Number`. Or it fails with a `NumberError`: `malformed`, `division_by_zero` or `too_large`. |
+| `number.to_float()` | Returns the nearest float, or none if that would be infinite. A `Number` itself is exact, with a big `numerator` and `denominator` in lowest terms, and it prints as text that `apply` reads. |
+
+- **A number** is a decimal with perhaps a power of ten, such as `60`, `.5` or `1.6e-19`, or one such decimal over another, such as `5/9`. It may begin with `+` or `-`. Spaces and commas are refused.
+- **An offset** counts only where a label's product, or that of a definition's text, has its unit alone and to the power 1. Anywhere else, as in `J/(g °F)`, the unit is a step.
+- **A column of temperature differences uses the scale alone.** Its label looks like any other, so `apply` would add the offset, and turn a rise of 9 `°F` into -115/9 `°C` and not 5. Apply `conversion.without_offset()` to it.
+- **Labels with equal base units convert even if they measure different things,** as `mg/kg` and `mL/L` do.
+- **Too large** means that a step would need an exponent past 64 bits, or a numerator or denominator of over 65,536 bits.
+
+Getting a conversion takes time in proportion to the number of definitions. Each one that it uses can add some milliseconds if the numbers are near the limit. Applying it doesn't depend on the definitions.
 
 ## What's proved
 The claims about text are stated against grammar.stet, a recursive definition of the notation that never runs and shares no code with the parser. It has every spelling of an exponent, so they hold for each.
@@ -80,8 +133,16 @@ The claims about text are stated against grammar.stet, a recursive definition of
 - Take a symbol of ASCII letters that the table can read, and any digits, with `+`, `-` or no sign. Written in any of the ways `s^-12`, `s**-12`, `s^(-12)` and `s**(-12)`, `terms` gives that one symbol with that number as its exponent, or `exponent_too_large` if the number doesn't fit in 64 bits.
 - No text is accepted that has something like `/b c`, `/b*c` or `/b/c` anywhere in it, where b and c are ASCII letters.
 
+**Conversions**
+- Converting a value there and back gives exactly that value, and going by way of a third label gives the same value as going directly, whenever none of the steps is refused.
+- Labels with different base units are never converted. Those with the same ones are converted, unless that's refused as too large. A refusal for different base units has those of each label.
+- In those claims, a unit that you defined has the base units of its text, and any other is its own.
+- A label that can't be read is refused with the error that `parse` gives it, as the first label or the second.
+- `apply` gives exactly the cell's number × the scale + the offset. Reading that number is only tested.
+- These rely on Stet's greatest common divisor, which isn't proved. That it divides both numbers is checked on every call.
+
 **Crashes**
-- `parse`, `terms` and `Table.new` always end and never panic. `collisions` always ends, and no index or arithmetic in the package can panic. None of that covers running out of memory.
+- `parse`, `terms` and `Table.new` always end and never panic. `collisions`, `Converter.new`, `conversion` and `apply` always end, and no index or arithmetic in the package can panic. None of that covers running out of memory, or a panic in Stet's `big` and `graph`, which conversions use. Conversions also panic if one of those gives a wrong answer that they notice, or if the definitions' texts have over 2³⁰ symbols.
 
 ## What's only tested
 - That grammar.stet is the notation that's described above. The parser is compared with a separate model, on every text of up to five characters from an alphabet of ten, on short exponents in every spelling, on every character up to U+3000, and on longer generated texts.
@@ -89,4 +150,7 @@ The claims about text are stated against grammar.stet, a recursive definition of
 - Which fault of syntax is named and where, on every short text from an alphabet of twelve.
 - The position of an exponent that `terms` finds too large, which of several faults of one kind is named, which of a table's faults is named, and the wording of messages, including an unknown symbol's code points. These have at most examples.
 - That a fraction is in lowest terms, turning a factor into a float or text, the order of collisions and their `winner()`, that no collision or reading is listed twice, and using a `Product` as a Map's key.
-- Speed and depth. test/large.stet reads texts of 300,000 symbols or nested parentheses against a table of 10,000 units, and shows the message for a symbol of a million different characters. Each case has to finish in 30 seconds.
+- That a scale and an offset are the ones that the definitions give, and that they and each result are in lowest terms. They're compared with a separate model, on random definitions and labels.
+- Which definitions are refused, and the unit and reason that are named. Cycles are compared with the model, and the rest have examples.
+- Reading a number, which is compared with a separate reader on every text of up to six characters from an alphabet of eight. Printing one, its float, `without_offset`, and just when something is too large have examples.
+- Speed and depth. test/large.stet reads texts of 300,000 symbols or nested parentheses against a table of 10,000 units, and shows the message for a symbol of a million different characters. Each case has to finish in 30 seconds. test/large_conversions.stet has chains of 10,000 definitions, and values of ten million digits.

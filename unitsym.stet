@@ -1,4 +1,5 @@
-// Reads compound unit text, such as `kg·m/s²`, against the caller's units and prefixes.
+// Reads compound unit text, such as `kg·m/s²`, against the caller's units and prefixes, and
+// converts values from one such label to another.
 
 pub module
 
