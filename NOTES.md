@@ -39,7 +39,7 @@ None.
 - A number is too large if, in lowest terms, its numerator or denominator has over 65,536 bits. So is one with a decimal of over 65,536 digits, not counting the zeros at either end, or with a power of ten whose exponent leaves 64 bits, even in `0e99999999999999999999`.
 - A number that's too close to 0 for a float has the float 0, which is the nearest. One that's too large for a float has none.
 - A definition rests on the units of its text's product, so one that cancels there doesn't count. `h` as 60 `min h/h` doesn't rest on itself.
-- Of several faults in the definitions, the first definition's is named, and resting on itself comes last. Within one, the order is its unit, its number, its text and its offset.
+- Of several faults in the definitions, the first definition's is named, in the order of its unit, its number, its text and its offset. Resting on itself comes after those, and an offset that grows too large through other definitions comes last.
 - A definition is refused as too large if its number times its text's prefixes is, as in 1 `km^999999999`, or if the offset that it comes to with those beneath it is. A unit's size in base units has no limit until a conversion needs it.
 - A conversion's faults are reported in this order: the first label, the second label, an exponent that leaves 64 bits on the way to base units, different base units, and a scale or an offset that's too large. So `km^999999999` to `s` is refused for its base units.
 - The prefixes and definitions that two labels share cancel before anything is multiplied out, so `km^999999999` converts to itself. The rest is refused if it's too large at any step, even if a later one would bring it back, as in `%^20000` to `(cm/m)^20000`.

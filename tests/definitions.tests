@@ -100,7 +100,7 @@ test "an offset has to be well formed" {
   }
 }
 
-test "the first fault is named, but resting on itself comes last" {
+test "the first fault is named, but resting on itself comes after the others" {
   expect refusal([define("g", "1", "g"), define("h", "0", "xyz"), define("yd", "3", "ft")])
     == "the unit h has a number that isn't positive"
 }
