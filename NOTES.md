@@ -1,14 +1,14 @@
 # Notes
 
 ## Open questions
-None.
+- Is it right to refuse `km2` where the table has both `m` and `m2`, and each accepts `k`? It could be `k` on `m2`, as it was before plain exponents, or km², and those differ a thousandfold. By rule 3 it's refused with both readings, and by rule 6 it's a collision. Listing `km2` as a unit settles it, and so does taking `k` away from either.
 
 ## Rules that must always hold
 1. A symbol that my table lists as a unit is that unit, and is never read as a prefix on something else.
 2. A symbol is only read as a prefix and a unit that spell it exactly, case included, and only if that unit accepts that prefix. No character of a label is ever skipped or swapped to make a symbol fit.
 3. Nothing is guessed for me. A symbol with two splits, or a form like `a/b c`, is refused with its readings.
 4. The factor is exact, and an exponent applies to the prefix too. No exponent is ever rounded or wrapped around.
-5. Texts that are read as the same product give the same answer, however they're written. An exponent means the same however it's spelled.
+5. Texts that are read as the same product give the same answer, however they're written. An exponent means the same however it's spelled, so a plain one means just what it does as a superscript.
 6. The list of collisions has every spelling that my table can read in two ways, and nothing else.
 7. No text, definition, label or value crashes or hangs my importer.
 8. Unless it's refused as too large, converting there and back gives exactly the value that I began with, and going by way of a third label gives the same as going directly.
@@ -26,12 +26,17 @@ None.
 - An invisible character, such as a byte order mark or a zero-width space, is part of a symbol.
 - The message for an unknown symbol ends with the code points of its characters outside ASCII, if it has any, as in ` (it has U+00B5, U+200B)`. Each is given once, in the order of first appearance, with at least four hexadecimal digits, in capitals.
 - A table is refused if it lists a unit or a prefix twice, if a unit accepts a prefix that isn't listed, or if a symbol is empty or has white space, a superscript digit or sign, or one of `· ⋅ ∙ × * / ( ) ^`. No unit can be called `1`.
-- Digits, dots and hyphens are parts of symbols. So `mmH2O` can be a unit, and `m2`, `s-1`, `N.m` and `10 m` have unknown symbols, unless the table lists them.
+- Digits, dots and hyphens are parts of symbols. So `mmH2O` and `CO2` can be units, and `m2s`, `m2.5`, `N.m` and `10 m` have unknown symbols, unless the table lists them.
+- A number at the end of a symbol is a plain exponent only if the table has no reading of the symbol with that number in it. So `m2` is the unit `m2` if that's listed, even beside `m`, and `kCO2` is `k` on a listed `CO2`.
+- A plain exponent is all the digits at the symbol's end, and the one sign before them, if there is one. So a listed `CO2` is squared as `CO2+2`, and `CO22` can only be a power of `CO`.
+- A plain exponent on an unknown symbol, or with a second exponent after it, is refused as an unknown symbol, number and all, as in `xyz2` and `m2^3`. `dam2` is refused just as `dam²` is.
+- `resolve` takes no exponent off a symbol, so `m2` is unknown to it.
+- A listed unit, or a prefix on one, that could also be a symbol with a plain exponent is a collision, whatever the number's size. Unless it's a whole unit, it's refused with all its readings wherever it stands. A power of a collision, such as `dam2`, isn't listed apart from `dam`.
 - A parenthesis that touches its neighbor isn't a multiplication. `bar(g)` and `(m)L` are refused.
 - Empty text is refused, and so is `/s`. The empty product is `1`.
 - An unclear slash is refused even if both readings come to the same product. With several slashes, one reading has each divide by just the next operand, and the other by all the rest of its group. The readings keep each exponent as it was spelled.
 - A reading of an unclear slash can still be refused for an exponent that leaves 64 bits, as the wide one of `m/s K^-9223372036854775808` is.
-- A text's faults of syntax are reported before its unknown symbols, and those before an unclear slash. A number that's too large to read is reported as soon as it's met, even if its parenthesis never closes. Exponents that are negated or multiplied past 64 bits come before unknown symbols, and a product's totals come last.
+- A text's faults of syntax are reported before its unknown symbols, and those before an unclear slash. A number that's too large to read is reported as soon as it's met, even if its parenthesis never closes, but a plain one comes after every fault of syntax. Exponents that are negated or multiplied past 64 bits come before unknown symbols, and a product's totals come last.
 - A text is refused if an exponent, of a unit or of a prime in the factor, leaves 64 bits at any step, even if a later term would bring it back. The exponents of parentheses are multiplied from the outside in, and have to fit too, so `((m⁰)^4294967296)^4294967296` is refused.
 - An error's message escapes control characters, and cuts a symbol or a reading off after 1,000 bytes. Its `Problem` has them whole. A list of code points stops at the last one that fits in 1,000 bytes, and then ends in `...`.
 - A product's units, and a table's collisions, are in the order of their bytes, so capitals come first.
