@@ -92,6 +92,12 @@ internal fn Scanner.eat_exponent(edit self) -> Int? fails ParseError {
   none
 }
 
+// Reads the number of a plain exponent, such as the `-1` of `s-1`.
+internal fn plain_number(written: Str) -> Int fails ParseError {
+  var input = Scanner.new(written)
+  input.signed_number(is_raised: false)
+}
+
 // A number that's too large is reported as soon as it's met, even if its parenthesis never closes.
 internal spec fn is_exponent_fault(text: [u8], at: Int, problem: Problem) -> Bool {
   if is_huge_at(text, at) { return problem is :exponent_too_large }

@@ -2,7 +2,7 @@
 
 import ./factor { PrefixBase, Factor }
 import ./grammar { is_symbol }
-import ./notation { is_symbol_char }
+import ./notation { before_number, is_symbol_char }
 import ./primes { multiplicity }
 
 // A prefix stands for `base` to the power `exponent`.
@@ -225,6 +225,16 @@ pub fn Table.resolve(self, symbol: Str) -> Reading fails SymbolError {
   if splits.size > 1 { fail :ambiguous(symbol, splits) }
   splits[0]
 }
+
+// Returns what comes before a symbol's plain exponent, such as the `km` of `km2`, or none if it has
+// no such exponent. The table comes first, so the 2 of a listed `CO2` isn't one.
+internal fn Table.before_exponent(self, symbol: Str) -> Str? {
+  stem = try before_number(symbol)
+  if not @knows(symbol) and @knows(stem) { stem } else { none }
+}
+
+// Whether the symbol has any reading, even if it has too many.
+fn Table.knows(self, symbol: Str) -> Bool { @has_unit(symbol) or not @splits(symbol).is_empty() }
 
 // A symbol that the table can read in more than one way. If one is a whole unit, it comes first.
 pub data Collision { symbol: Text, readings: List<Reading> }

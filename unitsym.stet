@@ -14,6 +14,7 @@ import ./grammar {
 }
 import ./number
 import ./numeral
+import ./plain
 import ./powers
 import ./problem
 import ./symbols
@@ -163,7 +164,7 @@ pub fn terms(table: Table, text: Str) -> List<Term> fails ParseError {
   claim never panics
   claim terminates
 
-  operands = syntax.read_operands(text)
+  operands = plain.split_exponents(table, syntax.read_operands(text))
   exponents = syntax.full_exponents(operands, proof_only(parts_of(text)))
 
   var found = List<Term>()

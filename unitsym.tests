@@ -50,7 +50,7 @@ test refusal {
 test "what only looks like a product or an exponent is an unknown symbol" {
   (text, at, symbol) = each(
     ("kWh", 0, "kWh"),
-    ("m2", 0, "m2"),
+    ("m2s", 0, "m2s"),
     ("m^1.5", 3, ".5"),
     ("m**1.5", 4, ".5"),
     ("m**1/2", 5, "2"),

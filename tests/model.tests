@@ -112,18 +112,21 @@ fn product(edit rest: Str, reach: Reach) -> Value? {
 // Refuses an operand that touches something that it mustn't.
 fn operand(edit rest: Str, reach: Reach) -> Value? {
   rest = trimmed(rest)
-  var value = Value {}
+  var value = Value {}, has_plain_exponent = false
   if eat(edit rest, "(") {
     value = try product(edit rest, reach)
     if not eat(edit rest, ")") { return none }
   } else {
     var word = ""
     while first_of(rest, ends_a_word) is none and rest.next_char() is some(c) { word.push_char(c) }
-    value = try word_value(word)
+    has_plain_exponent = word_value(word) is none
+    value = try (word_value(word) else plain_power(word))
   }
 
   var can_touch_a_word = true
-  if (rest.strip_prefix("^") else rest.strip_prefix("**")) is some(exponent) {
+  if has_plain_exponent {
+    can_touch_a_word = false
+  } else if (rest.strip_prefix("^") else rest.strip_prefix("**")) is some(exponent) {
     rest = exponent
     is_enclosed = eat(edit rest, "(")
     value = Value {}.times(value, try number(edit rest, "+", "-−", plain_digits))
@@ -136,6 +139,23 @@ fn operand(edit rest: Str, reach: Reach) -> Value? {
 
   if rest.is_empty() or first_of(rest, spaces + times_signs + "/)") is not none { return value }
   if can_touch_a_word and first_of(rest, ends_a_word + plain_digits) is none { value } else { none }
+}
+
+// Tries each place where a symbol could end, and a number take up the rest of the word.
+fn plain_power(word: Str) -> Value? {
+  var symbol = "", after = word
+  while after.next_char() is some(c) {
+    symbol.push_char(c)
+    var rest = after
+    if symbol != "1"
+        and word_value(symbol) is some(value)
+        and number(edit rest, "+", "-−", plain_digits) is some(exponent)
+        and rest.is_empty() {
+      return Value {}.times(value, exponent)
+    }
+  }
+
+  none
 }
 
 fn number(edit rest: Str, plus: Str, minus: Str, digits: Str) -> Int? {
@@ -207,6 +227,11 @@ test "every short exponent in parentheses agrees with the model, whatever follow
   try_every_ending(small_table(), each("km^", "(m/s**(", "m/(s)^(-2"), "()-2²s /*", 4)
 }
 
+test "every short plain exponent agrees with the model, whatever follows it" {
+  set_time_limit(120s)
+  try_every_ending(small_table(), each("µΩ", "m/s", "1", "(s)"), "-−+02.²^s ", 4)
+}
+
 // The last white space is U+3000.
 test "every character up to U+3000 agrees with the model" {
   set_time_limit(120s)
@@ -215,13 +240,15 @@ test "every character up to U+3000 agrees with the model" {
     for text in ["m{c}s", "m/s²{c}", "m^{c}1", "m*{c}1", "m{c}*1", "m^({c}1)", "m^(1{c}"] {
       expect_agreement(table, text)
     }
+
+    for text in ["m{c}", "m{c}1", "m1{c}"] { expect_agreement(table, text) }
   }
 }
 
 const words: List<Text> = ["m", "s", "km", "mm", "ms", "1", "Ω", "µΩ", "KiΩ", "𝑥Ω"]
 
 type Join = space | times | slash | spaced_slash | touch
-type Notation = unwritten | raised | caret | stars | enclosed
+type Notation = unwritten | raised | caret | stars | enclosed | plain
 
 // Even when they multiply at every step, these stay inside 64 bits.
 type SmallExponent = Int where -4 <= it <= 4
@@ -242,7 +269,7 @@ type Steps = List<Step> where it.size <= 24
 
 fn Step.one_of(self, choices: Str) -> Char { choices.char_list()[@spelling % choices.char_count()] }
 
-fn Step.written_exponent(self) -> Text {
+fn Step.written_exponent(self, is_after_symbol: Bool) -> Text {
   is_padded = @spelling % 3 == 2
   plain_sign = if @exponent < 0 { "{@one_of("-−")}" } else if is_padded { "+0" } else { "" }
   number = "{plain_sign}{@exponent.abs()}"
@@ -252,7 +279,8 @@ fn Step.written_exponent(self) -> Text {
       sign = if @exponent < 0 { "⁻" } else if is_padded { "⁺⁰" } else { "" }
       "{sign}{raised_digits.char_list()[@exponent.abs()]}"
     }
-    :caret => "^{number}"
+    :plain if is_after_symbol => number
+    :caret | :plain => "^{number}"
     :stars => "**{number}"
     :enclosed => if @spelling % 5 < 2 { "**({number})" } else { "^({number})" }
   }
@@ -260,12 +288,12 @@ fn Step.written_exponent(self) -> Text {
 
 test "longer texts agree with the model" (steps: Steps, indent: u8) {
   table = small_table()
-  var text = "{"\u{2009}".repeat(indent)}km", depth = 0, has_exponent = false
+  var text = "{"\u{2009}".repeat(indent)}km", depth = 0, can_be_touched = false
   for step in steps {
     word = words[step.word % words.size]
     space = step.one_of(spaces)
     text.add(match step.join {
-      :touch if has_exponent and not step.opens and word != "1" => ""
+      :touch if can_be_touched and not step.opens and word != "1" => ""
       :space | :touch => "{space}"
       :times => "{step.one_of(times_signs)}"
       :slash => "/"
@@ -278,13 +306,14 @@ test "longer texts agree with the model" (steps: Steps, indent: u8) {
     }
 
     text.add(word)
-    if step.closes and depth > 0 {
+    closes = step.closes and depth > 0
+    if closes {
       text.add(")")
       depth -= 1
     }
 
-    text.add(step.written_exponent())
-    has_exponent = step.notation != :unwritten
+    text.add(step.written_exponent(is_after_symbol: not closes and word != "1"))
+    can_be_touched = step.notation is not (:unwritten | :plain)
 
     whole = text + ")".repeat(depth)
     expect model(whole, :narrow) is not none
