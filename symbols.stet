@@ -13,7 +13,8 @@ pub type Accepts = no_prefix | any_prefix | only(List<Text>)
 
 pub data Unit { symbol: Text, accepts: Accepts = :no_prefix }
 
-// One way to read a symbol. A whole unit has no prefix.
+// One way to read a symbol. A whole unit has no prefix. In a collision or a refusal, it may stop
+// short of a plain exponent, as `k` on `m` does among the readings of `km2`.
 pub data Reading { prefix: Text?, unit: Text }
 
 pub Reading is Shown {
@@ -22,7 +23,15 @@ pub Reading is Shown {
   }
 }
 
-fn listed(readings: [Reading]) -> Text { readings.map(each => "{each}").join(" or ") }
+// What a reading leaves of the symbol is shown as its exponent, as in `k+m2 or k+m^2`.
+fn listed(symbol: Str, readings: [Reading]) -> Text {
+  readings
+    .map(each => {
+      rest = symbol.strip_prefix((each.prefix else "") + each.unit)
+      if rest is some(number) and not number.is_empty() { "{each}^{number}" } else { "{each}" }
+    })
+    .join(" or ")
+}
 
 pub type TableError =
   | unwritable_symbol(Text)  // It's empty, or unit text would read it as something else.
@@ -43,7 +52,7 @@ TableError is Shown {
 
 pub type SymbolError =
   | unknown(Text)
-  | ambiguous(Text, List<Reading>)  // It isn't a whole unit, and it splits in all of these ways.
+  | ambiguous(Text, List<Reading>)  // It isn't a whole unit, and it can be read in all these ways.
 
 SymbolError is Shown {
   fn text(self) -> LogLine {
@@ -52,7 +61,7 @@ SymbolError is Shown {
         refusal: LogLine = "the symbol {symbol} is neither a unit nor a prefix that a unit accepts"
         if code_points(symbol) is some(points) { "{refusal} (it has {points})" } else { refusal }
       }
-      :ambiguous(symbol, readings) => "the symbol {symbol} could be {listed(readings)}"
+      :ambiguous(symbol, readings) => "the symbol {symbol} could be {listed(symbol, readings)}"
     }
   }
 }
@@ -222,7 +231,8 @@ pub fn Table.resolve(self, symbol: Str) -> Reading fails SymbolError {
 
   splits = @splits(symbol)
   if splits.is_empty() { fail :unknown(symbol) }
-  if splits.size > 1 { fail :ambiguous(symbol, splits) }
+  powers = @powers(symbol)
+  if splits.size + powers.size > 1 { fail :ambiguous(symbol, splits + powers) }
   splits[0]
 }
 
@@ -230,22 +240,19 @@ pub fn Table.resolve(self, symbol: Str) -> Reading fails SymbolError {
 // no such exponent. The table comes first, so the 2 of a listed `CO2` isn't one.
 internal fn Table.before_exponent(self, symbol: Str) -> Str? {
   stem = try before_number(symbol)
-  if not @knows(symbol) and @knows(stem) { stem } else { none }
+  if @readings(symbol).is_empty() and not @readings(stem).is_empty() { stem } else { none }
 }
-
-// Whether the symbol has any reading, even if it has too many.
-fn Table.knows(self, symbol: Str) -> Bool { @has_unit(symbol) or not @splits(symbol).is_empty() }
 
 // A symbol that the table can read in more than one way. If one is a whole unit, it comes first.
 pub data Collision { symbol: Text, readings: List<Reading> }
 
 // Returns the reading that the symbol gets, or none if it's refused.
-pub fn Collision.winner(self) -> Reading? { @readings.first_where(each => each.prefix is none) }
+pub fn Collision.winner(self) -> Reading? { @readings.first_where(each => each.unit == @symbol) }
 
 pub Collision is Shown {
   fn text(self) -> Text {
     outcome = if @winner() is none { "is refused" } else { "is the whole unit" }
-    "{@symbol} {outcome}: {listed(@readings)}"
+    "{@symbol} {outcome}: {listed(@symbol, @readings)}"
   }
 }
 
@@ -264,11 +271,9 @@ pub fn Table.collisions(self) -> List<Collision> {
 
   claim terminates
 
-  // At most one reading is a whole unit, so a collision is always among the prefixed symbols.
   var collisions = List<Collision>()
-  for symbol in @prefixed_symbols() {
-    var readings = @splits(symbol)
-    if @has_unit(symbol) { readings.insert(0, Reading { prefix: none, unit: symbol }) }
+  for symbol in @known_symbols() {
+    readings = @readings(symbol) + @powers(symbol)
     if readings.size > 1 { collisions.push(Collision { symbol, readings }) }
   }
 
@@ -276,7 +281,8 @@ pub fn Table.collisions(self) -> List<Collision> {
   collisions
 }
 
-fn Table.prefixed_symbols(self) -> Set<Text> {
+// Returns each unit, alone and with each prefix that it accepts.
+fn Table.known_symbols(self) -> Set<Text> {
   claim every symbol: Text {
     every reading: Reading {
       if reading.prefix is not none and @is_reading(symbol, reading) { result.has(symbol) }
@@ -293,6 +299,7 @@ fn Table.prefixed_symbols(self) -> Set<Text> {
       }
     }
 
+    symbols.add(unit)
     symbols.add_all(@with_each_prefix(unit))
   }
 
@@ -320,6 +327,18 @@ fn Table.with_each_prefix(self, unit: Str) -> Set<Text> {
   }
 
   symbols
+}
+
+// Returns every way to read a symbol as a shorter one with a plain exponent.
+fn Table.powers(self, symbol: Str) -> List<Reading> {
+  if before_number(symbol) is some(stem) { @readings(stem) } else { [] }
+}
+
+// Returns every way to read a symbol without an exponent. A whole unit comes first.
+fn Table.readings(self, symbol: Str) -> List<Reading> {
+  var readings = @splits(symbol)
+  if @has_unit(symbol) { readings.insert(0, Reading { prefix: none, unit: symbol }) }
+  readings
 }
 
 // Returns every way to read a symbol as a prefix on a unit, in the order of the prefixes.

@@ -96,7 +96,7 @@ test "collisions are listed in order, with their outcomes" {
 }
 
 // With so few spellings, most tables have collisions.
-type Spelling = a | b | aa | ab | ba | aab | aba
+type Spelling = a | b | aa | ab | ba | aab | aba | a2 | ba2
 
 test "a table agrees with a list of all its spellings" (entries: List<(Spelling, List<Spelling>)>) {
   var accepted = Map<Text, Set<Text>>()
@@ -112,6 +112,13 @@ test "a table agrees with a list of all its spellings" (entries: List<(Spelling,
     model.get_or_insert(unit, Set()).add(Reading { prefix: none, unit })
     for prefix in chosen {
       model.get_or_insert(prefix + unit, Set()).add(Reading { prefix, unit })
+    }
+  }
+
+  // The only number that a spelling can end in is 2.
+  for stem, readings in copy model {
+    if not stem.ends_with("2") and edit model.get(stem + "2") is some(others) {
+      others.add_all(readings)
     }
   }
 

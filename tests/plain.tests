@@ -142,6 +142,35 @@ test "a number that the table has in a unit is no exponent" {
   expect parse(table, "CO22") fails ParseError { at: 0, problem: :symbol(:unknown("CO22")) }
 }
 
+test "a symbol that could be a prefix on a unit, or have a plain exponent, is refused with both" {
+  table = table_with(["m2"])
+  problem = Problem.symbol(:ambiguous("km2", [
+    Reading { prefix: "k", unit: "m2" },
+    Reading { prefix: "k", unit: "m" },
+  ]))
+
+  expect parse(table, each("W/km2", "W/km2²", "W/km2-1")) fails ParseError { at: 2, problem }
+  expect "{problem}" == `the symbol km2 could be "k+m2 or k+m^2"`
+  expect "{parse(table_with(["m2", "km2"]), "km2")}" == "km2"
+}
+
+test "a unit that could be another with a plain exponent is a collision" {
+  units: List<Unit> = [
+    Unit { symbol: "m", accepts: :any_prefix },
+    Unit { symbol: "m2", accepts: :any_prefix },
+    Unit { symbol: "min" },
+    Unit { symbol: "in−1", accepts: :any_prefix },
+    Unit { symbol: "CO2", accepts: :any_prefix },
+  ]
+
+  table = Table.new(units, [Prefix { symbol: "m", exponent: -3 }])
+  expect table.collisions().map(collision => "{collision}") == [
+    "m2 is the whole unit: m2 or m^2",
+    "min−1 is refused: m+in−1 or min^−1",
+    "mm2 is refused: m+m2 or m+m^2",
+  ]
+}
+
 test "resolve takes no exponent off a symbol" {
   expect table_with([]).resolve("m2") fails :unknown("m2")
 }
