@@ -12,12 +12,12 @@ const time_limit = 30s
 data Wrong { case: Text }
 data TooSlow { case: Text }
 
-fn check(case: Str, is_right: fn() -> Bool fails ParseError) {
+fn check(case: Str, is_right: fn() -> Bool fails ParseError, limit: Duration = time_limit) {
   started = Clock.monotonic()
   if not is_right() { fail Wrong { case } }
   elapsed = Clock.monotonic() - started
   Console.print("{case}: {elapsed}")
-  if elapsed > time_limit { fail TooSlow { case } }
+  if elapsed > limit { fail TooSlow { case } }
 }
 
 // Half of the units are spelled like `k` on another, and so collide.
@@ -69,6 +69,26 @@ fn main() {
   check("many spelled exponents", () => {
     text = "{"km**(-1)s^(2)m**3*".repeat(repeats)}s**({"0".repeat(repeats)}1)"
     "{unitsym.parse(table, text)}" == "10⁻⁹⁰⁰⁰⁰⁰ m⁶⁰⁰⁰⁰⁰·s⁶⁰⁰⁰⁰¹"
+  })
+
+  check("many plain exponents", () => {
+    text = "{"km-1 s2 u7+1 ".repeat(repeats)}s{"0".repeat(repeats)}1"
+    "{unitsym.parse(table, text)}" == "10⁻⁹⁰⁰⁰⁰⁰ m⁻³⁰⁰⁰⁰⁰·s⁶⁰⁰⁰⁰¹·u7³⁰⁰⁰⁰⁰"
+  })
+
+  check("a symbol of many numbers", () => {
+    symbol = "m{"-1".repeat(repeats)}"
+    _ = unitsym.parse(table, symbol) catch e { return e.problem == :symbol(:unknown(symbol)) }
+    false
+  })
+
+  // It takes a few milliseconds.
+  check("a plain exponent of a million nines", limit: 1s, is_right: () => {
+    _ = unitsym.parse(table, "s{"9".repeat(1_000_000)}") catch e {
+      return e.problem is :exponent_too_large
+    }
+
+    false
   })
 
   check("the message for a symbol of a million different characters", () => {
