@@ -122,6 +122,39 @@ pub spec fn exponent_at(text: [u8], at: Int) -> Number? {
   Number { value: number.value, end: after_char(text, number.end) }
 }
 
+// Where the ASCII digits that end at `end` begin.
+pub spec fn digits_start(symbol: [u8], end: Int) -> Int {
+  decreases end
+  claim result == end or 0 <= result < end <= symbol.size
+  claim every i in result..end { '0' <= symbol[i] <= '9' }
+  claim not (0 < result <= symbol.size and '0' <= symbol[result - 1] <= '9')
+
+  if 0 < end <= symbol.size and '0' <= symbol[end - 1] <= '9' {
+    digits_start(symbol, end - 1)
+  } else {
+    end
+  }
+}
+
+// A symbol's stem is what comes before the digits that it ends in, and before their sign. It has
+// none if it has no such digits, or nothing else. The table says whether they're a plain exponent.
+pub spec fn stem_of(symbol: [u8]) -> List<u8>? {
+  opaque
+
+  claim if result is some(stem) { 0 < stem.size < symbol.size and stem == symbol[..stem.size] }
+
+  first = digits_start(symbol, symbol.size)
+  end = if first >= 1 and symbol[first - 1] is '-' | '+' {
+    first - 1
+  } else if first >= 3 and symbol[first - 3..first] == "−" {
+    first - 3
+  } else {
+    first
+  }
+
+  if 0 < end and first < symbol.size { symbol[..end] } else { none }
+}
+
 pub spec fn fits(exponent: Int) -> Bool { -(1 << 63) <= exponent < 1 << 63 }
 
 pub spec fn after_spaces(text: [u8], at: Int) -> Int { after_all(text, at, :space) }
@@ -196,10 +229,11 @@ pub spec fn has_huge_number(text: [u8]) -> Bool {
 pub spec data Part {
   start: Int,
   symbol: List<u8>?,  // It's none for a `1`, and for a group.
-  written: Int,       // Its exponent as it's written.
-  own: Int,           // The same, but negated after a slash.
-  exponent: Int,      // That times the exponent of the group that it's in.
-  is_unclear: Bool,   // It follows a slash, and isn't the last of its group.
+  has_exponent: Bool,
+  written: Int,      // Its exponent as it's written.
+  own: Int,          // The same, but negated after a slash.
+  exponent: Int,     // That times the exponent of the group that it's in.
+  is_unclear: Bool,  // It follows a slash, and isn't the last of its group.
 }
 
 pub spec fn symbol_at(text: [u8], at: Int) -> List<u8>? {
@@ -213,6 +247,9 @@ pub spec fn parts_from(text: [u8], at: Int, is_divisor: Bool, outer: Int) -> Lis
   opaque
 
   decreases text.size - at
+  claim every part in result {
+    part.symbol == symbol_at(text, part.start) and (part.has_exponent or part.written == 1)
+  }
 
   end = base_end(text, at) else return []
   written = exponent_at(text, end) else return []
@@ -222,6 +259,7 @@ pub spec fn parts_from(text: [u8], at: Int, is_divisor: Bool, outer: Int) -> Lis
   part = Part {
     start: at,
     symbol: symbol_at(text, at),
+    has_exponent: written.end > end,
     written: written.value,
     own,
     exponent: own * outer,

@@ -1,6 +1,6 @@
 // The characters that mean something in unit text.
 
-import ./grammar { kind_of }
+import ./grammar { kind_of, stem_of }
 
 const superscript_digits: [Char; 10] = ['⁰', '¹', '²', '³', '⁴', '⁵', '⁶', '⁷', '⁸', '⁹']
 
@@ -23,6 +23,8 @@ const plain_digits = ascii_set("0123456789")
 // Returns what comes before the whole number that a symbol ends in, such as the `s` of `s-1`. It's
 // none if the symbol doesn't end in a number, or is nothing but one.
 internal fn before_number(symbol: Str) -> Str? {
+  claim result == stem_of(symbol)
+
   signed = symbol.trim_end_chars(plain_digits)
   if signed.size == symbol.size { return none }
   stem = signed.strip_suffix("-") else signed.strip_suffix("−") else signed.trim_suffix("+")

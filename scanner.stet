@@ -94,6 +94,12 @@ internal fn Scanner.eat_exponent(edit self) -> Int? fails ParseError {
 
 // Reads the number of a plain exponent, such as the `-1` of `s-1`.
 internal fn plain_number(written: Str) -> Int fails ParseError {
+  spec number = number_at(written, 0, false)
+
+  claim succeeds == (number is some(found) and fits(found.value))
+  claim if succeeds and number is some(found) { result == found.value }
+  claim if fails error { number is none or error.problem is :exponent_too_large }
+
   var input = Scanner.new(written)
   input.signed_number(is_raised: false)
 }

@@ -1,7 +1,7 @@
 // The caller's units and prefixes, and where a prefix ends and a unit begins.
 
 import ./factor { PrefixBase, Factor }
-import ./grammar { is_symbol }
+import ./grammar { is_symbol, stem_of }
 import ./notation { before_number, is_symbol_char }
 import ./primes { multiplicity }
 
@@ -220,7 +220,7 @@ pub fn Table.resolve(self, symbol: Str) -> Reading fails SymbolError {
   // Anything else is read exactly when it has one reading.
   claim if succeeds and not @has_unit(symbol) {
     every other: Reading {
-      if @is_reading(symbol, other) { other == result }
+      if @could_be(symbol, other) { other == result }
     }
   }
 
@@ -239,6 +239,9 @@ pub fn Table.resolve(self, symbol: Str) -> Reading fails SymbolError {
 // Returns what comes before a symbol's plain exponent, such as the `km` of `km2`, or none if it has
 // no such exponent. The table comes first, so the 2 of a listed `CO2` isn't one.
 internal fn Table.before_exponent(self, symbol: Str) -> Str? {
+  from symbol
+  claim result == @plain_base(symbol)
+
   stem = try before_number(symbol)
   if @readings(symbol).is_empty() and not @readings(stem).is_empty() { stem } else { none }
 }
@@ -260,20 +263,23 @@ pub Collision is Shown {
 pub fn Table.collisions(self) -> List<Collision> {
   claim every collision in result { @is_collision(collision) }
   claim every symbol: Text {
-    every one: Reading {
-      every other: Reading {
-        if one != other and @is_reading(symbol, one) and @is_reading(symbol, other) {
-          result.any(collision => collision.symbol == symbol)
-        }
-      }
-    }
+    if @has_rivals(symbol) { result.any(collision => collision.symbol == symbol) }
   }
 
   claim terminates
 
   var collisions = List<Collision>()
-  for symbol in @known_symbols() {
+  known = @known_symbols()
+  for symbol in known {
+    invariant every collision in collisions { @is_collision(collision) }
+    invariant every other: Text {
+      if @has_rivals(other) {
+        _rest.has(other) or collisions.any(collision => collision.symbol == other)
+      }
+    }
+
     readings = @readings(symbol) + @powers(symbol)
+    prove every reading: Reading { readings.has(reading) == @could_be(symbol, reading) }
     if readings.size > 1 { collisions.push(Collision { symbol, readings }) }
   }
 
@@ -285,20 +291,22 @@ pub fn Table.collisions(self) -> List<Collision> {
 fn Table.known_symbols(self) -> Set<Text> {
   claim every symbol: Text {
     every reading: Reading {
-      if reading.prefix is not none and @is_reading(symbol, reading) { result.has(symbol) }
+      if @is_reading(symbol, reading) { result.has(symbol) }
     }
   }
 
+  claim every symbol in result { @knows(symbol) }
+
   var symbols = Set<Text>()
   for unit, _ in @units {
+    invariant every symbol in symbols { @knows(symbol) }
     invariant every symbol: Text {
       every reading: Reading {
-        if reading.prefix is not none and @is_reading(symbol, reading) {
-          symbols.has(symbol) or _rest.has(reading.unit)
-        }
+        if @is_reading(symbol, reading) { symbols.has(symbol) or _rest.has(reading.unit) }
       }
     }
 
+    prove @is_reading(unit, Reading { prefix: none, unit })
     symbols.add(unit)
     symbols.add_all(@with_each_prefix(unit))
   }
@@ -313,8 +321,11 @@ fn Table.with_each_prefix(self, unit: Str) -> Set<Text> {
     }
   }
 
+  claim every symbol in result { @knows(symbol) }
+
   var symbols = Set<Text>()
   for prefix, _ in @prefixes {
+    invariant every symbol in symbols { @knows(symbol) }
     invariant every symbol: Text {
       every other: Text {
         if @accepts(unit, other) and symbol == other + unit {
@@ -323,6 +334,7 @@ fn Table.with_each_prefix(self, unit: Str) -> Set<Text> {
       }
     }
 
+    prove @is_reading(prefix + unit, Reading { prefix, unit }) == @accepts(unit, prefix)
     if @accepts(unit, prefix) { symbols.add(prefix + unit) }
   }
 
@@ -331,11 +343,18 @@ fn Table.with_each_prefix(self, unit: Str) -> Set<Text> {
 
 // Returns every way to read a symbol as a shorter one with a plain exponent.
 fn Table.powers(self, symbol: Str) -> List<Reading> {
+  claim every reading: Reading { result.has(reading) == @is_power(symbol, reading) }
+  claim if result.size > 1 { result[0] != result[1] }
+
   if before_number(symbol) is some(stem) { @readings(stem) } else { [] }
 }
 
 // Returns every way to read a symbol without an exponent. A whole unit comes first.
 fn Table.readings(self, symbol: Str) -> List<Reading> {
+  claim every reading: Reading { result.has(reading) == @is_reading(symbol, reading) }
+  claim result.is_empty() == not @knows(symbol)
+  claim if result.size > 1 { result[0] != result[1] }
+
   var readings = @splits(symbol)
   if @has_unit(symbol) { readings.insert(0, Reading { prefix: none, unit: symbol }) }
   readings
@@ -422,11 +441,40 @@ pub spec fn Table.is_reading(self, symbol: [u8], reading: Reading) -> Bool {
   }
 }
 
+// Whether the symbol has any reading, even if it has too many.
+pub spec fn Table.knows(self, symbol: [u8]) -> Bool {
+  any reading: Reading { @is_reading(symbol, reading) }
+}
+
+// Whether the reading spells all of the symbol but a number at its end.
+pub spec fn Table.is_power(self, symbol: [u8], reading: Reading) -> Bool {
+  stem_of(symbol) is some(stem) and @is_reading(stem, reading)
+}
+
+pub spec fn Table.could_be(self, symbol: [u8], reading: Reading) -> Bool {
+  @is_reading(symbol, reading) or @is_power(symbol, reading)
+}
+
+// Whether the symbol has a reading, and could also be something else.
+pub spec fn Table.has_rivals(self, symbol: [u8]) -> Bool {
+  any one: Reading {
+    any other: Reading {
+      one != other and @is_reading(symbol, one) and @could_be(symbol, other)
+    }
+  }
+}
+
+// A number is a plain exponent if the table knows the symbol without it, and doesn't with it.
+pub spec fn Table.plain_base(self, symbol: [u8]) -> List<u8>? {
+  stem = try stem_of(symbol)
+  if @knows(stem) and not @knows(symbol) { stem } else { none }
+}
+
 // Whether the reading is the whole unit, or else the only one.
 pub spec fn Table.reads_as(self, symbol: [u8], reading: Reading) -> Bool {
   @is_reading(symbol, reading)
     and (reading.prefix is none or every other: Reading {
-      if @is_reading(symbol, other) { other == reading }
+      if @could_be(symbol, other) { other == reading }
     })
 }
 
@@ -438,18 +486,20 @@ pub spec fn Table.can_read(self, symbol: [u8]) -> Bool {
 pub spec fn Table.is_refusal(self, error: SymbolError) -> Bool {
   match error {
     :unknown(symbol) => every reading: Reading { not @is_reading(symbol, reading) }
-    :ambiguous(symbol, readings) => readings.size >= 2
+    :ambiguous(symbol, readings) => @knows(symbol)
+      and readings.size >= 2
       and readings[0] != readings[1]
-      and every reading: Reading { readings.has(reading) == @is_reading(symbol, reading) }
+      and every reading: Reading { readings.has(reading) == @could_be(symbol, reading) }
   }
 }
 
 // Whether the collision lists just the symbol's readings, and there are several.
 pub spec fn Table.is_collision(self, collision: Collision) -> Bool {
-  collision.readings.size >= 2
+  @knows(collision.symbol)
+    and collision.readings.size >= 2
     and collision.readings[0] != collision.readings[1]
     and every reading: Reading {
-      collision.readings.has(reading) == @is_reading(collision.symbol, reading)
+      collision.readings.has(reading) == @could_be(collision.symbol, reading)
     }
 }
 

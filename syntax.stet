@@ -31,6 +31,12 @@ internal spec fn groups_come_first(operands: [Operand]) -> Bool {
   }
 }
 
+internal spec fn groups_have_no_symbol(operands: [Operand]) -> Bool {
+  every operand in operands {
+    if operand.group is some(group) { group < operands.size and operands[group].symbol is none }
+  }
+}
+
 internal spec fn are_between_chars(text: [u8], operands: [Operand]) -> Bool {
   every operand in operands {
     text.is_boundary(operand.start) and text.is_boundary(operand.end)
@@ -42,6 +48,7 @@ internal spec fn is_part(parts: [Part], index: Int, operand: Operand) -> Bool {
   0 <= index < parts.size
     and operand.start == parts[index].start
     and operand.symbol == parts[index].symbol
+    and (operand.exponent is not none) == parts[index].has_exponent
     and (operand.exponent else 1) == parts[index].written
     and parts[index].own == parts[index].written * (if operand.is_divisor { -1 } else { 1 })
     and parts[index].exponent == parts[index].own * outer_exponent(parts, operand.group)
@@ -60,6 +67,7 @@ internal spec fn outer_exponent(parts: [Part], group: Size?) -> Int {
 // Lists the operands in the order that they start.
 internal fn read_operands(text: Str) -> List<Operand> fails ParseError {
   claim if succeeds { is_well_formed(text) and groups_come_first(result) }
+  claim if succeeds { groups_have_no_symbol(result) }
   claim if succeeds {
     are_parts(parts_of(text), result) and are_between_chars(text, result)
   }

@@ -9,12 +9,10 @@ import ./converter
 import ./definitions
 import ./division
 import ./factor
-import ./grammar {
-  Part, exponents_fit, fits, has_huge_number, has_unclear_slash, is_well_formed, parts_of,
-}
+import ./grammar { Part, exponents_fit, fits, has_huge_number, has_unclear_slash, is_well_formed }
 import ./number
 import ./numeral
-import ./plain
+import ./plain { parts_under }
 import ./powers
 import ./problem
 import ./symbols
@@ -150,7 +148,7 @@ pub data Term { at: Size, symbol: Text, reading: Reading, exponent: Int }
 // Returns a text's symbols in the order that they're written, with none merged or canceled.
 pub fn terms(table: Table, text: Str) -> List<Term> fails ParseError {
   claim succeeds == (is_readable(table, text) and not has_unclear_slash(text))
-  claim if succeeds { are_terms_of(table, parts_of(text), result) }
+  claim if succeeds { are_terms_of(table, parts_under(table, text), result) }
   claim if succeeds {
     every term in result {
       table.resolve(term.symbol) == term.reading and text.is_boundary(term.at)
@@ -158,18 +156,18 @@ pub fn terms(table: Table, text: Str) -> List<Term> fails ParseError {
   }
 
   claim if fails error { is_first_fault(table, text, error.problem) }
-  claim if fails error { points_at_fault(table, parts_of(text), error) }
+  claim if fails error { points_at_fault(table, parts_under(table, text), error) }
   claim if fails ParseError { problem: :symbol(refusal), .. } { table.is_refusal(refusal) }
   claim if fails error { text.is_boundary(error.at) }
   claim never panics
   claim terminates
 
-  operands = plain.split_exponents(table, syntax.read_operands(text))
-  exponents = syntax.full_exponents(operands, proof_only(parts_of(text)))
+  operands = plain.split_exponents(table, syntax.read_operands(text), proof_only(text.bytes))
+  exponents = syntax.full_exponents(operands, proof_only(parts_under(table, text)))
 
   var found = List<Term>()
   for index, operand in operands {
-    invariant are_terms_of(table, parts_of(text)[..index], found)
+    invariant are_terms_of(table, parts_under(table, text)[..index], found)
 
     symbol = operand.symbol else continue
     at = operand.start
@@ -202,12 +200,14 @@ spec fn are_known(table: Table, parts: [Part]) -> Bool {
 
 // Whether the text has no fault, except perhaps an unclear slash.
 pub spec fn is_readable(table: Table, text: [u8]) -> Bool {
-  is_well_formed(text) and exponents_fit(parts_of(text)) and are_known(table, parts_of(text))
+  is_well_formed(text)
+    and exponents_fit(parts_under(table, text))
+    and are_known(table, parts_under(table, text))
 }
 
 // Whether the text has this kind of fault, and none of a kind that's reported before it.
 pub spec fn is_first_fault(table: Table, text: [u8], problem: Problem) -> Bool {
-  parts = parts_of(text)
+  parts = parts_under(table, text)
   if not is_well_formed(text) {
     return problem.is_syntax() or (problem is :exponent_too_large and has_huge_number(text))
   }

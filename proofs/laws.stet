@@ -162,6 +162,7 @@ proof fn one_operand(text: [u8], end: Int, exponent: Int) {
     Part {
       start: 0,
       symbol: text[..end],
+      has_exponent: end < text.size,
       written: exponent,
       own: exponent,
       exponent,
