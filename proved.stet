@@ -9,14 +9,15 @@ import ./factor { Factor }
 import ./grammar {
   Kind, Part, digit_value, number_at, after_all, after_char, after_spaces, base_end, char_at,
   digits_at, exponent_at, has_unclear_slash, inside, is_at, is_well_formed, join_at, parts_from,
-  parts_of, power_sign_end, product_end,
+  parts_of, power_sign_end, product_end, stem_of,
 }
 import ./numeral { parse_number }
+import ./plain { parts_under }
 import ./powers { Powers }
 import ./primes { is_prime, multiplicity }
 import ./unitsym { Converter, Number, Prefix, Product, Reading, Table, Unit, parse, terms }
 
-// The first three are worded without grammar.stet, so a mistake there would show here.
+// The first five are worded without grammar.stet, so a mistake there would show here.
 
 // No text is ever read that has something like `/b c`, `/b*c` or `/b/c` anywhere in it.
 pub proof fn slash_is_never_guessed(table: Table, text: Str, slash: Size, gap: Size) {
@@ -56,6 +57,81 @@ pub proof fn spelling_is_ignored(table: Table, text: Str, symbol: Str, sign: Str
   spelled_exponent(text, symbol, sign, digits)
   letters_are_a_symbol(text, 0, symbol.size)
   one_operand(text, symbol.size, exponent)
+}
+
+// `s-12` is read just as `s⁻¹²` is, unless the table has a reading of `s-12` as one symbol.
+pub proof fn plain_is_like_superscript(
+  table: Table,
+  text: Str,
+  symbol: Str,
+  sign: Str,
+  digits: Str,
+) {
+  require symbol.size > 0, every byte in symbol.bytes { byte.is_letter() }
+  require sign is "" | "+" | "-" | "−"
+  require digits.size > 0, every byte in digits.bytes { byte.is_digit() }
+  require table.can_read(symbol)
+  require text == symbol + raised_sign(sign) + raised(digits)
+    or (text == symbol + sign + digits and not table.knows(text))
+
+  spec exponent = if sign is "-" | "−" { -decimal(digits) } else { decimal(digits) }
+
+  claim if -(1 << 63) <= exponent < 1 << 63 {
+    terms(table, text) returns found
+      and found.size == 1
+      and found[0].symbol == symbol
+      and found[0].exponent == exponent
+  } else {
+    terms(table, text) fails error and error.problem is :exponent_too_large
+  }
+
+  if text == symbol + raised_sign(sign) + raised(digits) {
+    raised_exponent(text, symbol, sign, digits)
+    letters_are_a_symbol(text, 0, symbol.size)
+    one_operand(text, symbol.size, exponent)
+  } else {
+    plain_operand(table, text, symbol, sign, digits)
+  }
+}
+
+// A listed unit such as `CO2` or `s-1` never loses its number, whatever else the table has.
+pub proof fn listed_unit_stays_whole(table: Table, text: Str) {
+  require text.size > 0, text[0].is_letter()
+  require every byte in text.bytes { byte.is_letter() or byte.is_digit() or byte is '+' | '-' }
+  require table.has_unit(text)
+
+  claim terms(table, text) returns found
+    and found.size == 1
+    and found[0].reading == Reading { prefix: none, unit: text }
+    and found[0].exponent == 1
+
+  ascii_is_a_symbol(text, 0, text.size)
+  one_operand(text, text.size, 1)
+  prove table.reads_as(text, Reading { prefix: none, unit: text })
+}
+
+pub spec fn raised_sign(sign: [u8]) -> [u8] {
+  if sign == "" { "" } else if sign == "+" { "⁺" } else { "⁻" }
+}
+
+pub spec fn raised_digit(digit: u8) -> [u8] {
+  match digit {
+    '0' => "⁰"
+    '1' => "¹"
+    '2' => "²"
+    '3' => "³"
+    '4' => "⁴"
+    '5' => "⁵"
+    '6' => "⁶"
+    '7' => "⁷"
+    '8' => "⁸"
+    else => "⁹"
+  }
+}
+
+pub spec fn raised(digits: [u8]) -> [u8] {
+  last = digits.last() else return []
+  raised(digits[..digits.size - 1]) + raised_digit(last)
 }
 
 pub spec fn is_spelling(text: [u8], base: [u8], number: [u8]) -> Bool {

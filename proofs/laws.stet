@@ -4,11 +4,23 @@ part of proved
 
 proof fn letters_are_a_symbol(text: [u8], start: Int, end: Int) {
   require 0 <= start <= end < text.size
-  require every i in start..end { text[i].is_letter() }, text[end] is ' ' | '*' | '/' | '^'
+  require every i in start..end { text[i].is_letter() }, not is_at(text, end, :symbol)
   decreases end - start
   claim after_all(text, start, :symbol) == end
 
   if start < end { letters_are_a_symbol(text, start + 1, end) }
+}
+
+proof fn ascii_is_a_symbol(text: [u8], start: Int, end: Int) {
+  require 0 <= start <= end <= text.size
+  require every i in start..end {
+    text[i].is_letter() or text[i].is_digit() or text[i] is '+' | '-'
+  }
+
+  decreases end - start
+  claim after_all(text, start, :symbol) == after_all(text, end, :symbol)
+
+  if start < end { ascii_is_a_symbol(text, start + 1, end) }
 }
 
 // Whether there's a slash here whose divisor isn't the last of its group.
@@ -125,14 +137,14 @@ proof fn digits_are_decimal(text: [u8], start: Int, end: Int) {
 proof fn number_is_decimal(text: [u8], at: Int, sign: [u8], digits: [u8]) {
   spec end = at + sign.size + digits.size
 
-  require sign == "" or sign == "+" or sign == "-"
+  require sign == "" or sign == "+" or sign == "-" or sign == "−"
   require digits.size > 0, every byte in digits { byte.is_digit() }
   require 0 <= at, end <= text.size, text[at..end] == sign + digits
   require end == text.size or text[end] == ')'
 
   claim number_at(text, at, false) is some(number)
     and number.end == end
-    and number.value == if sign == "-" { -decimal(digits) } else { decimal(digits) }
+    and number.value == if sign == "-" or sign == "−" { -decimal(digits) } else { decimal(digits) }
   claim not is_at(text, at, :open)
 
   digits_are_decimal(text, at + sign.size, end)
@@ -149,6 +161,77 @@ proof fn spelled_exponent(text: [u8], base: [u8], sign: [u8], digits: [u8]) {
   start = base.size + if text[base.size] == '^' { 1 } else { 2 }
   prove power_sign_end(text, base.size) == start
   number_is_decimal(text, if text[start] == '(' { start + 1 } else { start }, sign, digits)
+}
+
+proof fn raised_digit_is_read(text: [u8], at: Int, digit: u8) {
+  spec end = at + raised_digit(digit).size
+
+  require digit.is_digit(), 0 <= at, end <= text.size, text[at..end] == raised_digit(digit)
+
+  claim char_at(text, at) is some(c) and digit_value(c, true) == Int(digit) - Int('0')
+  claim after_char(text, at) == end
+}
+
+proof fn raised_is_decimal(text: [u8], start: Int, digits: [u8]) {
+  spec end = start + raised(digits).size
+
+  require every byte in digits { byte.is_digit() }
+  require 0 <= start, end <= text.size, text[start..end] == raised(digits)
+  decreases digits.size
+
+  claim digits_at(text, start, true, 0) == digits_at(text, end, true, decimal(digits))
+  claim if digits.size > 0 {
+    char_at(text, start) is some(c) and digit_value(c, true) is not none
+  }
+
+  if digits.last() is some(last) {
+    earlier = digits[..digits.size - 1]
+    raised_is_decimal(text, start, earlier)
+    raised_digit_is_read(text, start + raised(earlier).size, last)
+  }
+}
+
+proof fn raised_exponent(text: [u8], base: [u8], sign: [u8], digits: [u8]) {
+  require sign == "" or sign == "+" or sign == "-" or sign == "−"
+  require digits.size > 0, every byte in digits { byte.is_digit() }
+  require text == base + raised_sign(sign) + raised(digits)
+  claim is_at(text, base.size, :raised)
+  claim exponent_at(text, base.size) is some(exponent)
+    and exponent.end == text.size
+    and exponent.value
+      == if sign == "-" or sign == "−" { -decimal(digits) } else { decimal(digits) }
+
+  raised_is_decimal(text, base.size + raised_sign(sign).size, digits)
+}
+
+// A text that's one symbol and its plain exponent has one part.
+proof fn plain_operand(table: Table, text: [u8], base: [u8], sign: [u8], digits: [u8]) {
+  spec exponent = if sign == "-" or sign == "−" { -decimal(digits) } else { decimal(digits) }
+
+  require base.size > 0, every byte in base { byte.is_letter() }
+  require sign == "" or sign == "+" or sign == "-" or sign == "−"
+  require digits.size > 0, every byte in digits { byte.is_digit() }
+  require text == base + sign + digits, table.knows(base), not table.knows(text)
+
+  claim is_well_formed(text) and not has_unclear_slash(text)
+  claim parts_under(table, text) == [
+    Part {
+      start: 0,
+      symbol: base,
+      has_exponent: true,
+      written: exponent,
+      own: exponent,
+      exponent,
+      is_unclear: false,
+    },
+  ]
+
+  ascii_is_a_symbol(text, 0, base.size)
+  ascii_is_a_symbol(text, base.size + sign.size, text.size)
+  prove after_all(text, 0, :symbol) == text.size
+  one_operand(text, text.size, 1)
+  prove stem_of(text) == base
+  number_is_decimal(text[base.size..], 0, sign, digits)
 }
 
 // A text that's one symbol and its exponent has one part.
