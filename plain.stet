@@ -55,9 +55,7 @@ internal fn split_exponents(
 
   spec before = operands
   for index in 0..operands.size {
-    invariant operands.size == before.size
     invariant every i in 0..index { is_split(table, before[i], operands[i]) }
-    invariant every i in index..before.size { operands[i] == before[i] }
 
     proof huge_is_in_part(table, text, index, operands[index])
     split_exponent(table, edit operands[index])

@@ -105,7 +105,7 @@ pub proof fn listed_unit_stays_whole(table: Table, text: Str) {
     and found[0].reading == Reading { prefix: none, unit: text }
     and found[0].exponent == 1
 
-  ascii_is_a_symbol(text, 0, text.size)
+  ascii_is_a_symbol(text, 0, text.size)  // To the syntax, its number is part of it.
   one_operand(text, text.size, 1)
   prove table.reads_as(text, Reading { prefix: none, unit: text })
 }
@@ -246,7 +246,7 @@ pub proof fn third_label_changes_nothing(
     // Each of the three conversions keeps the amount of base units, and that settles the value.
     amount_is_kept(converter, from, via, cell, converted)
     amount_is_kept(converter, via, to, halfway, indirectly)
-    amount_is_kept(converter, from, to, cell, directly)
+    amount_is_kept(converter, from, to, cell, directly)  // This is the direct one.
     start = converter.gauge(from)
     end = converter.gauge(to)
     same_amount_is_transitive(

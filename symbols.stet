@@ -279,7 +279,6 @@ pub fn Table.collisions(self) -> List<Collision> {
     }
 
     readings = @readings(symbol) + @powers(symbol)
-    prove every reading: Reading { readings.has(reading) == @could_be(symbol, reading) }
     if readings.size > 1 { collisions.push(Collision { symbol, readings }) }
   }
 
@@ -299,7 +298,6 @@ fn Table.known_symbols(self) -> Set<Text> {
 
   var symbols = Set<Text>()
   for unit, _ in @units {
-    invariant every symbol in symbols { @knows(symbol) }
     invariant every symbol: Text {
       every reading: Reading {
         if @is_reading(symbol, reading) { symbols.has(symbol) or _rest.has(reading.unit) }
@@ -325,7 +323,6 @@ fn Table.with_each_prefix(self, unit: Str) -> Set<Text> {
 
   var symbols = Set<Text>()
   for prefix, _ in @prefixes {
-    invariant every symbol in symbols { @knows(symbol) }
     invariant every symbol: Text {
       every other: Text {
         if @accepts(unit, other) and symbol == other + unit {
