@@ -38,16 +38,19 @@ demo/main.stet is a longer example, which reads the labels that you give it as a
 | `Table.new(units, prefixes)` | Makes a table, or fails with a `TableError`. A prefix is a power of 10 unless you give a base, as in `Prefix { symbol: "Ki", exponent: 10, base: 2 }`. |
 | `parse(table, text)` | Returns a `Product` of a `factor` and `units`, which compares with `==` and can be a Map's key. Or it fails with a `ParseError`, which has a byte position and a `Problem`. |
 | `terms(table, text)` | Returns each symbol's prefix, unit and exponent in written order, so you can still tell `mg/kg` from `µL/L`. |
-| `table.resolve(symbol)` | Splits one symbol into its prefix and unit. |
-| `table.collisions()` | Lists the symbols that have several readings. A collision's `winner()` is the whole unit, or none if the symbol is refused. |
+| `table.resolve(symbol)` | Splits one symbol into its prefix and unit. It takes no exponent off. |
+| `table.collisions()` | Lists the symbols that have several readings. A collision's `winner()` is the whole unit, or none if the symbol is refused. A reading that stops short of the symbol's end has the rest as a plain exponent. |
 | `factor.power_of_ten()` | Returns n if the factor is 10ⁿ, and otherwise none. |
 | `factor.fraction()` | Returns a big numerator and denominator, whose `to_float()` is the nearest float. It fails past `max_bits`, which is 65,536 unless you pass another. |
 
 ## What it reads
 - **A symbol** is a whole unit, or else one prefix on a unit that accepts it. One that splits in two ways is refused with its readings. Case always matters.
-- **A product** is written with white space or one of `· ⋅ ∙ × *`. A symbol can also follow an exponent directly, as in `W/(m²K)`.
+- **A product** is written with white space or one of `· ⋅ ∙ × *`. A symbol can also follow an exponent directly, as in `W/(m²K)`, unless that's a plain one.
 - **An exponent** is a whole number, written as in `s⁻²`, `s^-2`, `s**-2`, `s^(-2)` or `s**(-2)`, directly after a symbol or a group. It has no spaces, and it applies to the prefix too. Fractions such as `m^(1/2)` are refused.
+- **A plain exponent** is the same number straight after a symbol, as in `m2`, `s-1` or `m+2`. It ends the symbol, and is its only exponent, so `m 2`, `m2s`, `m2^3` and `(m/s)2` are refused.
 - **A slash** divides by one symbol or one group in parentheses, which has to come last. `a/b c`, `a/b·c` and `a/b/c` are refused with both readings, as texts that you can parse, if their exponents fit in 64 bits. Write `1/s` for a reciprocal.
+
+**Your table comes before a plain exponent.** If it lists `CO2` or `m2`, those are whole units. If it lists both `m` and `m2`, and each accepts `k`, then `km2` could be `k` on `m2` or km², and is refused with both readings. `collisions` lists `m2` and `km2` for such a table.
 
 No character is ever skipped or swapped to make a symbol fit, so **removing a file's byte order mark is the importer's job.** The message for an unknown symbol ends with the code points of any characters outside ASCII, as in `(it has U+FEFF)`. That shows a byte order mark, a zero-width space, or an ohm sign where your table has the Greek omega.
 
@@ -109,7 +112,7 @@ fn main() {
 Getting a conversion takes time in proportion to the number of definitions. Each one that it uses can add some milliseconds if the numbers are near the limit. Applying it doesn't depend on the definitions.
 
 ## What's proved
-The claims about text are stated against grammar.stet, a recursive definition of the notation that never runs and shares no code with the parser. It has every spelling of an exponent, so they hold for each.
+The claims about text are stated against grammar.stet, a recursive definition of the notation that never runs and shares no code with the parser. It has every spelling of an exponent, so they hold for each. Which numbers are plain exponents depends on the table, and `parts_under` in plain.stet says that.
 
 **Texts**
 - `terms` accepts a text just when it follows the grammar, its exponents fit in 64 bits, the table can read each of its symbols, and no slash is unclear. A slash is unclear if its divisor isn't the last operand of its group.
@@ -119,9 +122,10 @@ The claims about text are stated against grammar.stet, a recursive definition of
 - `parse` refuses what `terms` does, with the same error. It accepts the rest, unless an exponent of a unit or a prime leaves 64 bits as the terms are multiplied from left to right. Then it's `exponent_too_large`, at a term where that happens.
 
 **Symbols and tables**
-- A symbol that's listed as a unit is read as that unit. Any other is read just when one prefix and unit, and no other pair, spell it byte for byte and are allowed together. A symbol with several such pairs is refused with all of them, and only one with none is called unknown. That holds alone or in a text.
+- A symbol that's listed as a unit is read as that unit. Any other is read just when one prefix and unit, and no other pair, spell it byte for byte and are allowed together, and it couldn't also be a shorter symbol with a plain exponent. One that has such a pair and another reading is refused with all its readings, and only one with no such pair is called unknown. That holds alone, or in a text once any plain exponent is taken off.
+- A number at a symbol's end is taken off as a plain exponent just when no other exponent follows, and the table has a reading of the symbol without the number and none with it.
 - `Table.new` accepts a table just when each symbol can be written and is listed once, no unit is called `1`, and each prefix that a unit names is listed. The table has just those units and prefixes, and each unit accepts what it was said to. A table that's refused has the fault that its error names.
-- `collisions` lists every symbol that has two or more readings, with just those readings, and no other symbol.
+- `collisions` lists every unit, and every prefix on one, that has two or more readings, counting those with a plain exponent. It gives just those readings, and lists no other symbol.
 
 **Products and factors**
 - Each unit's exponent is the exact sum over the text's terms. Each term's prefix goes into the factor as its base to the power of its exponent, split into primes, and raised to the term's exponent.
@@ -131,6 +135,8 @@ The claims about text are stated against grammar.stet, a recursive definition of
 **From end to end,** in words that don't rely on grammar.stet (proved.stet)
 - With any table in which `m` accepts a `k` of 10³ and `km` isn't a unit, `km²` is accepted, and is m² with a factor of exactly one million. So are `km^2`, `km**2`, `km^(2)` and `km**(2)`.
 - Take a symbol of ASCII letters that the table can read, and any digits, with `+`, `-` or no sign. Written in any of the ways `s^-12`, `s**-12`, `s^(-12)` and `s**(-12)`, `terms` gives that one symbol with that number as its exponent, or `exponent_too_large` if the number doesn't fit in 64 bits.
+- The same goes for `s⁻¹²`, and for `s-12` unless the table has a reading of that as one symbol. There the minus sign can also be U+2212.
+- A listed unit that starts with an ASCII letter, and has only those, digits, `+` and `-`, is read alone as that unit to the power 1.
 - No text is accepted that has something like `/b c`, `/b*c` or `/b/c` anywhere in it, where b and c are ASCII letters.
 
 **Conversions**
@@ -148,9 +154,10 @@ The claims about text are stated against grammar.stet, a recursive definition of
 - That grammar.stet is the notation that's described above. The parser is compared with a separate model, on every text of up to five characters from an alphabet of ten, on short exponents in every spelling, on every character up to U+3000, and on longer generated texts.
 - The two readings that come with an unclear slash. The same tests check that they add only parentheses and spaces, and that they parse to the model's values. Examples check that each exponent keeps its spelling.
 - Which fault of syntax is named and where, on every short text from an alphabet of twelve.
+- That a plain exponent and its superscript give the same product or the same refusal inside a longer label, on generated exponents in eight labels.
 - The position of an exponent that `terms` finds too large, which of several faults of one kind is named, which of a table's faults is named, and the wording of messages, including an unknown symbol's code points. These have at most examples.
 - That a fraction is in lowest terms, turning a factor into a float or text, the order of collisions and their `winner()`, that no collision or reading is listed twice, and using a `Product` as a Map's key.
 - That a scale and an offset are the ones that the definitions give, and that they and each result are in lowest terms. They're compared with a separate model, on random definitions and labels.
 - Which definitions are refused, and the unit and reason that are named. Cycles are compared with the model, and the rest have examples.
 - Reading a number, which is compared with a separate reader on every text of up to six characters from an alphabet of eight. Printing one, its float, `without_offset`, and just when something is too large have examples.
-- Speed and depth. test/large.stet reads texts of 300,000 symbols or nested parentheses against a table of 10,000 units, and shows the message for a symbol of a million different characters. Each case has to finish in 30 seconds. test/large_conversions.stet has chains of 10,000 definitions, and values of ten million digits.
+- Speed and depth. test/large.stet reads texts of 300,000 symbols or nested parentheses against a table of 10,000 units, and shows the message for a symbol of a million different characters. Each case has to finish in 30 seconds, and a plain exponent of a million digits has to be refused in one. test/large_conversions.stet has chains of 10,000 definitions, and values of ten million digits.
