@@ -112,43 +112,48 @@ fn main() {
 Getting a conversion takes time in proportion to the number of definitions. Each one that it uses can add some milliseconds if the numbers are near the limit. Applying it doesn't depend on the definitions.
 
 ## What's proved
-The claims about text are stated against grammar.stet, a recursive definition of the notation that never runs and shares no code with the parser. It has every spelling of an exponent, so they hold for each. Which numbers are plain exponents depends on the table, and `parts_under` in plain.stet says that.
+The proofs about text compare the parser with a separate definition of the notation, which never runs. That's grammar.stet, with `parts_under` in plain.stet for plain exponents. They cover every spelling of an exponent.
 
 **Texts**
 - `terms` accepts a text just when it follows the grammar, its exponents fit in 64 bits, the table can read each of its symbols, and no slash is unclear. A slash is unclear if its divisor isn't the last operand of its group.
-- There's a term for each symbol, in order and at its position. Its exponent is the one that's written, times those of the parentheses around it, and negated in a divisor.
-- A refusal is of the right kind: syntax, an exponent that's too large, a symbol, or an unclear slash. One of the last two points at a symbol or a divisor that's at fault.
+- `terms` gives a term for each symbol, in order and at its position. Its exponent is the one that's written, times those of the parentheses around it, and negated in a divisor.
+- A refusal names a kind of fault that the text has: bad syntax, an exponent that's too large, a symbol that can't be read, or an unclear slash. For a symbol or a slash, it points at a symbol or a divisor that's at fault. The two readings that come with an unclear slash are only tested.
 - A refusal's position is always between two characters of the text, or at one of its ends.
 - `parse` refuses what `terms` does, with the same error. It accepts the rest, unless an exponent of a unit or a prime leaves 64 bits as the terms are multiplied from left to right. Then it's `exponent_too_large`, at a term where that happens.
 
 **Symbols and tables**
-- A symbol that's listed as a unit is read as that unit. Any other is read just when one prefix and unit, and no other pair, spell it byte for byte and are allowed together, and it couldn't also be a shorter symbol with a plain exponent. One that has such a pair and another reading is refused with all its readings, and only one with no such pair is called unknown. That holds alone, or in a text once any plain exponent is taken off.
-- A number at a symbol's end is taken off as a plain exponent just when no other exponent follows, and the table has a reading of the symbol without the number and none with it.
+- A symbol that's listed as a unit is read as that unit.
+- Any other symbol has to split, byte for byte, into a prefix and a unit that accepts it. With no such split, it's unknown. With just one, it's read that way, unless it could also be a shorter symbol with a plain exponent. In that case, or with several splits, it's refused with all its readings.
+- In a text, a plain exponent is taken off before those two rules apply. A number at a symbol's end counts as one just when no other exponent follows, and the table has a reading of the symbol without the number and none with it.
 - `Table.new` accepts a table just when each symbol can be written and is listed once, no unit is called `1`, and each prefix that a unit names is listed. The table has just those units and prefixes, and each unit accepts what it was said to. A table that's refused has the fault that its error names.
 - `collisions` lists every unit, and every prefix on one, that has two or more readings, counting those with a plain exponent. It gives just those readings, and lists no other symbol.
 
 **Products and factors**
-- Each unit's exponent is the exact sum over the text's terms. Each term's prefix goes into the factor as its base to the power of its exponent, split into primes, and raised to the term's exponent.
+- Each unit's exponent is the exact sum of its exponents in the text.
+- The factor is the exact product of the text's prefixes, each raised to its symbol's exponent. It's held as powers of primes.
 - Two products with the same exponents, for each unit and for each prime of the factor, are `==`.
 - `power_of_ten` returns n just when the factor is 10ⁿ. `fraction` is the factor's powers multiplied out, and fails just when a side has more than `max_bits` bits.
 
-**From end to end,** in words that don't rely on grammar.stet (proved.stet)
+**Particular texts.** These are spelled out in proved.stet, as a check on grammar.stet itself.
 - With any table in which `m` accepts a `k` of 10³ and `km` isn't a unit, `km²` is accepted, and is m² with a factor of exactly one million. So are `km^2`, `km**2`, `km^(2)` and `km**(2)`.
 - Take a symbol of ASCII letters that the table can read, and any digits, with `+`, `-` or no sign. Written in any of the ways `s^-12`, `s**-12`, `s^(-12)` and `s**(-12)`, `terms` gives that one symbol with that number as its exponent, or `exponent_too_large` if the number doesn't fit in 64 bits.
 - The same goes for `s⁻¹²`, and for `s-12` unless the table has a reading of that as one symbol. There the minus sign can also be U+2212.
 - A listed unit that starts with an ASCII letter, and has only those, digits, `+` and `-`, is read alone as that unit to the power 1.
 - No text is accepted that has something like `/b c`, `/b*c` or `/b/c` anywhere in it, where b and c are ASCII letters.
 
-**Conversions**
+**Conversions.** It's proved that conversions agree with each other. That a scale and an offset are the ones that your definitions give is only tested. So are reading and printing a number, and just which definitions, cells and sizes are refused.
 - Converting a value there and back gives exactly that value, and going by way of a third label gives the same value as going directly, whenever none of the steps is refused.
+- A unit that you defined has the base units of its text, and any other unit is a base unit.
 - Labels with different base units are never converted. Those with the same ones are converted, unless that's refused as too large. A refusal for different base units has those of each label.
-- In those claims, a unit that you defined has the base units of its text, and any other is its own.
 - A label that can't be read is refused with the error that `parse` gives it, as the first label or the second.
-- `apply` gives exactly the cell's number × the scale + the offset. Reading that number is only tested.
-- These rely on Stet's greatest common divisor, which isn't proved. That it divides both numbers is checked on every call.
+- When `apply` gives an answer, it's exactly the number that it read × the scale + the offset.
+- The arithmetic relies on Stet's greatest common divisor, which isn't proved. That it divides both numbers is checked on every call.
 
 **Crashes**
-- `parse`, `terms` and `Table.new` always end and never panic. `collisions`, `Converter.new`, `conversion` and `apply` always end, and no index or arithmetic in the package can panic. None of that covers running out of memory, or a panic in Stet's `big` and `graph`, which conversions use. Conversions also panic if one of those gives a wrong answer that they notice, or if the definitions' texts have over 2³⁰ symbols.
+- `parse`, `terms` and `Table.new` always end and never panic.
+- `collisions`, `Converter.new`, `conversion` and `apply` always end, and no index or arithmetic in the package can panic.
+- It isn't proved that conversions never panic. They use Stet's `big` and `graph`, and panic if one of those does, or gives a wrong answer that they notice. They also panic if the definitions' texts have over 2³⁰ symbols.
+- Nothing is proved about how long a call takes, or about running out of memory.
 
 ## What's only tested
 - That grammar.stet is the notation that's described above. The parser is compared with a separate model, on every text of up to five characters from an alphabet of ten, on short exponents in every spelling, on every character up to U+3000, and on longer generated texts.
