@@ -17,3 +17,20 @@ Each of these follows the rules in README.md or NOTES.md, but could hurt a user.
 5. **`mg/kg/d` is refused,** though it's common in clinical data. The refusal gives both readings.
 
 The other gaps that README.md and NOTES.md name behaved as they say. Those are a temperature difference under `apply`, `mg/kg` to `mL/L`, and the refusals at the limits of size.
+
+## 2027-01-07, a second look at the same code (18b6396)
+**No bug was found.** I added the package to new projects with `stet add`, and tried what the last review didn't:
+- A real table of 72 SI, US and binary units with 58 definitions, on known answers such as `psi` to `kPa` and `Btu/(h ft2 °F)` to `W m-2 K-1`, and on about 100 labels as people write them. In 50 shuffles of the table and the definitions, every pair of units gave the same answer.
+- 18,000 conversions of long numbers, against Python's fractions. They had large common factors, edge values in their 64-bit words, and sizes up to the limit. All were exact and in lowest terms, with the nearest float, or were rightly refused.
+- 30,000 factors with mixed bases up to 2³² - 1, with `max_bits` at and around their size. Each fraction, float and text was right.
+- 30,000 sets of definitions, many with several cycles. The unit that's named was always on a cycle, though it isn't always the first such unit in the list.
+- Messages with control characters, quotes and long symbols, 2,000 tasks sharing one converter, and `Number` as a key.
+- A caller's `stet release` and `stet prove deps`, which pass. A JavaScript build agreed with the native one on 5,000 calls.
+- Time: a million cells, each with its own conversion, took 5 s, and a chain of 100,000 definitions under 1 s. A label of 100,000 different units in reverse order took 6 s, which is the growth that README.md warns of.
+
+### For the owner to decide
+Each of these follows the written rules, but gives a wrong answer with no warning. The last review's five cases are still open.
+1. **A whole column heading is read as a product, if its quantity's letter is also a unit.** With the tesla in the table, `T (°F)` to `T (°C)` turns 212 into 1060/9, about 117.8, and not 100. `T (°C)` to `T (K)` leaves 20 as 20. The `T` is on both sides, so the base units agree, but the temperature is no longer alone and loses its offset. With the volt, `V/mL` to `V/L` turns 1000 into a million, and not 1. Should README.md say that taking the quantity's name off a heading is the importer's job?
+2. **A superscript zero that's typed for a degree sign deletes the unit before it.** `kJ/(kg⁰K)` is `10³ J·K⁻¹`, so converting it to `J/(g⁰K)` turns 4.186 into 4186, where the writer meant it to stay 4.186. With the coulomb, `W/(m²⁰C)` has m⁻²⁰. Should a symbol that touches a superscript ending in `⁰` be refused?
+3. **A cell with one slash is always a fraction.** `apply` reads the blood pressure `120/80` as 1.5, and the date `12/2020` as 3/505. The ticket on conversions asks for fractions in cells, but an importer can't turn them off.
+4. **`ms-1` is per millisecond,** though it's a common way to write `m s-1`. Before plain exponents it was unknown. Converting it to `km/h` is refused for its base units, but a caller that only parses gets `10³ s⁻¹`.
