@@ -10,7 +10,7 @@ import ./powers { Overflow, Powers }
 import ./problem { ParseError }
 import ./ratio { Ratio, equals_is_transitive, plus_keeps_equals, same_quotient, times_keeps_equals }
 import ./symbols { Table }
-import ./unitsym { parse }
+import ./unitsym { parse, terms }
 
 pub type ConversionError =
   | bad_from(ParseError)
@@ -58,6 +58,11 @@ pub fn Converter.conversion(self, from: Str, to: Str) -> Conversion fails Conver
   claim if succeeds { @have_same_base_units(from, to) }
   claim if fails :different_base_units(first, second) {
     first != second and @has_base_units(from, first) and @has_base_units(to, second)
+  }
+
+  // A slope or a rate never gets an offset, whatever its symbols cancel to.
+  claim if succeeds and not result.offset.is_zero() {
+    @is_one_symbol(from) or @is_one_symbol(to)
   }
 
   claim if succeeds { result.links(@gauge(from), @gauge(to)) }
@@ -161,6 +166,11 @@ pub spec fn Converter.have_same_base_units(self, one: Str, other: Str) -> Bool {
   parse(@table, one) returns first and parse(@table, other) returns second and every base: Text {
     @definitions.base_exponent(first.units, base) == @definitions.base_exponent(second.units, base)
   }
+}
+
+// Whether the label has just one symbol, and its exponent comes to 1.
+pub spec fn Converter.is_one_symbol(self, label: Str) -> Bool {
+  terms(@table, label) returns found and found.size == 1 and found[0].exponent == 1
 }
 
 // How a label's values are turned into base units.

@@ -66,11 +66,12 @@ fn Model.base_exponent(self, label: Str, base: Str) -> Int {
 // What `value` of the label is in base units. In a step, no offset counts.
 fn Model.in_base_units(self, value: Ratio, label: Str, is_step: Bool = false) -> Ratio {
   product = unitsym.parse(@table, label)
+  is_one_symbol = unitsym.terms(@table, label).size == 1
   var total = value.times(ratio("{product.factor.fraction()}"))
   for power in product.units.list {
     definition = @definition_of(power.base) else continue
     number = ratio(definition.number)
-    if not is_step and product.units.list.size == 1 and power.exponent == 1 {
+    if not is_step and is_one_symbol and power.exponent == 1 {
       return @in_base_units(total.plus(ratio(definition.offset)).times(number), definition.text)
     }
 
@@ -92,6 +93,11 @@ fn random_label(edit rng: Rng, units: [Text]) -> Text {
   for _ in 0..[0, 1, 1, 1, 1, 2, 2, 3][rng.below(8)] {
     prefix = pick(edit rng, ["", "", "k", "c"])
     terms.push(prefix + pick(edit rng, units) + pick(edit rng, ["", "", "", "⁻¹", "²"]))
+  }
+
+  // These add symbols, and leave the product's units as they were.
+  if rng.below(4) == 0 {
+    terms.push(pick(edit rng, ["(_/_)", "(_/k_)", "_⁰"]).replace("_", pick(edit rng, units)))
   }
 
   if terms.is_empty() { "1" } else { terms.join(" ") }
