@@ -8,11 +8,12 @@
 2. A symbol is only read as a prefix and a unit that spell it exactly, case included, and only if that unit accepts that prefix. No character of a label is ever skipped or swapped to make a symbol fit.
 3. Nothing is guessed for me. A symbol with two splits, or a form like `a/b c`, is refused with its readings.
 4. The factor is exact, and an exponent applies to the prefix too. No exponent is ever rounded or wrapped around.
-5. Texts that are read as the same product give the same answer, however they're written. An exponent means the same however it's spelled, so a plain one means just what it does as a superscript.
+5. Texts that mean the same product are read as equal products, however they're written. They convert with the same scale, and can differ only in whether an offset counts. An exponent means the same however it's spelled, so a plain one means just what it does as a superscript.
 6. The list of collisions has every spelling that my table can read in two ways, and nothing else.
 7. No text, definition, label or value crashes or hangs my importer.
 8. Unless it's refused as too large, converting there and back gives exactly the value that I began with, and going by way of a third label gives the same as going directly.
 9. Labels with different base units are never converted.
+10. A conversion between two labels that each have several symbols never has an offset.
 
 ## Other rules
 - `a/b/c`, and so `mg/kg/d`, is refused with both readings, `(mg/kg)/d` and `mg/(kg/d)`.
@@ -43,6 +44,7 @@
 - A number may end in its point, as `5.` does. Its digits are ASCII, and only its start and its powers of ten can have a sign, so `5/-9` is refused.
 - A number is too large if, in lowest terms, its numerator or denominator has over 65,536 bits. So is one with a decimal of over 65,536 digits, not counting the zeros at either end, or with a power of ten whose exponent leaves 64 bits, even in `0e99999999999999999999`.
 - A number that's too close to 0 for a float has the float 0, which is the nearest. One that's too large for a float has none.
+- `1` isn't a symbol, so `1 °C` and `°C/1` have the offset of `°C`.
 - A definition rests on the units of its text's product, so one that cancels there doesn't count. `h` as 60 `min h/h` doesn't rest on itself.
 - Of several faults in the definitions, the first definition's is named, in the order of its unit, its number, its text and its offset. Resting on itself comes after those, and an offset that grows too large through other definitions comes last.
 - A definition is refused as too large if its number times its text's prefixes is, as in 1 `km^999999999`, or if the offset that it comes to with those beneath it is. A unit's size in base units has no limit until a conversion needs it.

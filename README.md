@@ -104,7 +104,7 @@ fn main() {
 | `number.to_float()` | Returns the nearest float, or none if that would be infinite. A `Number` itself is exact, with a big `numerator` and `denominator` in lowest terms, and it prints as text that `apply` reads. |
 
 - **A number** is a decimal with perhaps a power of ten, such as `60`, `.5` or `1.6e-19`, or one such decimal over another, such as `5/9`. It may begin with `+` or `-`. Spaces and commas are refused.
-- **An offset** counts only where a label's product, or that of a definition's text, has its unit alone and to the power 1. Anywhere else, as in `J/(g °F)`, the unit is a step.
+- **An offset** counts only where a label, or a definition's text, has just one symbol, with or without a prefix, and its exponent comes to 1. With a second symbol the unit is a step, as in `J/(g °F)`, even if the others cancel, as in `°C/(g/kg)`. So `°C m/m` and `°C` are the same product, though only `°C` has the offset.
 - **A column of temperature differences uses the scale alone.** Its label looks like any other, so `apply` would add the offset, and turn a rise of 9 `°F` into -115/9 `°C` and not 5. Apply `conversion.without_offset()` to it.
 - **Labels with equal base units convert even if they measure different things,** as `mg/kg` and `mL/L` do.
 - **Too large** means that a step would need an exponent past 64 bits, or a numerator or denominator of over 65,536 bits.
@@ -143,6 +143,7 @@ The proofs about text compare the parser with a separate definition of the notat
 
 **Conversions.** It's proved that conversions agree with each other. That a scale and an offset are the ones that your definitions give is only tested. So are reading and printing a number, and just which definitions, cells and sizes are refused.
 - Converting a value there and back gives exactly that value, and going by way of a third label gives the same value as going directly, whenever none of the steps is refused.
+- A conversion's offset is 0, unless one of its labels has just one symbol, whose exponent comes to 1. That the same rule holds in a definition's text is only tested.
 - A unit that you defined has the base units of its text, and any other unit is a base unit.
 - Labels with different base units are never converted. Those with the same ones are converted, unless that's refused as too large. A refusal for different base units has those of each label.
 - A label that can't be read is refused with the error that `parse` gives it, as the first label or the second.

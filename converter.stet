@@ -4,13 +4,14 @@ part proofs/converter
 
 import ./definitions { Definition, DefinitionError, Definitions }
 import ./factor { Factor, TooLarge, factors_divide }
+import ./label { is_one_symbol, read_label }
 import ./number { Number }
 import ./numeral { NumberError, parse_number }
 import ./powers { Overflow, Powers }
 import ./problem { ParseError }
 import ./ratio { Ratio, equals_is_transitive, plus_keeps_equals, same_quotient, times_keeps_equals }
 import ./symbols { Table }
-import ./unitsym { parse, terms }
+import ./unitsym { parse }
 
 pub type ConversionError =
   | bad_from(ParseError)
@@ -62,16 +63,16 @@ pub fn Converter.conversion(self, from: Str, to: Str) -> Conversion fails Conver
 
   // A slope or a rate never gets an offset, whatever its symbols cancel to.
   claim if succeeds and not result.offset.is_zero() {
-    @is_one_symbol(from) or @is_one_symbol(to)
+    is_one_symbol(@table, from) or is_one_symbol(@table, to)
   }
 
   claim if succeeds { result.links(@gauge(from), @gauge(to)) }
   claim terminates
 
-  source = parse(@table, from) catch e { fail :bad_from(e) }
-  target = parse(@table, to) catch e { fail :bad_to(e) }
-  top = @definitions.expand(source.units) catch _ { fail :too_large }
-  bottom = @definitions.expand(target.units) catch _ { fail :too_large }
+  source = read_label(@table, from) catch e { fail :bad_from(e) }
+  target = read_label(@table, to) catch e { fail :bad_to(e) }
+  top = @definitions.expand(source.product.units) catch _ { fail :too_large }
+  bottom = @definitions.expand(target.product.units) catch _ { fail :too_large }
   if top.base_units != bottom.base_units {
     fail :different_base_units(top.base_units, bottom.base_units)
   }
@@ -79,14 +80,14 @@ pub fn Converter.conversion(self, from: Str, to: Str) -> Conversion fails Conver
   {
     // These two convert between the labels' whole units, without their prefixes.
     ratio = @definitions.ratio(top, bottom)
-    carried = @definitions.full_offset(source.units).times(ratio)
-    shift = carried.minus(@definitions.full_offset(target.units))
+    carried = @definitions.full_offset(source.lone_unit).times(ratio)
+    shift = carried.minus(@definitions.full_offset(target.lone_unit))
 
-    prefixes = prefix_ratio(source.factor, target.factor)
+    prefixes = prefix_ratio(source.product.factor, target.product.factor)
     scale = prefixes.times(ratio).bounded()
     proof scale_is_right(@gauge(from), @gauge(to), prefixes.value(), ratio.value(), scale.value())
 
-    offset = in_prefixed_units(shift, target.factor)
+    offset = in_prefixed_units(shift, target.product.factor)
     proof offset_is_right(
       @gauge(from),
       @gauge(to),
@@ -95,6 +96,9 @@ pub fn Converter.conversion(self, from: Str, to: Str) -> Conversion fails Conver
       shift.value(),
       offset.value(),
     )
+    prove if source.lone_unit is none { carried.is_zero() }
+    prove if source.lone_unit is none and target.lone_unit is none { shift.is_zero() }
+    prove if shift.is_zero() { offset.is_zero() }
     Conversion { scale, offset }
   } catch _ {
     fail :too_large
@@ -168,11 +172,6 @@ pub spec fn Converter.have_same_base_units(self, one: Str, other: Str) -> Bool {
   }
 }
 
-// Whether the label has just one symbol, and its exponent comes to 1.
-pub spec fn Converter.is_one_symbol(self, label: Str) -> Bool {
-  terms(@table, label) returns found and found.size == 1 and found[0].exponent == 1
-}
-
 // How a label's values are turned into base units.
 internal spec data Gauge { prefixes: Ratio, offset: Ratio, size: Ratio }
 
@@ -190,10 +189,11 @@ internal spec fn Converter.gauge(self, label: Str) -> Gauge {
 
   claim result.is_valid()
 
-  if parse(@table, label) returns product and @definitions.expand(product.units) returns expansion {
+  if read_label(@table, label) returns found
+      and @definitions.expand(found.product.units) returns expansion {
     return Gauge {
-      prefixes: product.factor.value(),
-      offset: @definitions.full_offset(product.units).value(),
+      prefixes: found.product.factor.value(),
+      offset: @definitions.full_offset(found.lone_unit).value(),
       size: @definitions.size_of(expansion.uses),
     }
   }

@@ -4,13 +4,13 @@ part proofs/definitions
 
 import graph { Graph }
 import ./factor { TooLarge }
+import ./label { Label, read_label }
 import ./number { Number }
 import ./numeral { NumberError, parse_number }
 import ./powers { Overflow, Power, Powers }
 import ./problem { ParseError }
 import ./ratio { Ratio, quotient_grows, same_quotient }
 import ./symbols { Table }
-import ./unitsym { parse }
 
 // x of `unit` is (x + `offset`) × `number` of `text`. So a `min` is 60 `s`, and a `°C` is 1 `K`
 // with the offset 273.15.
@@ -44,7 +44,7 @@ DefinitionError is Shown {
 }
 
 // x of `unit` is (x + `offset`) × `size` of `units`. The size takes in the text's prefixes.
-type Defined { unit: Text, size: Number, units: Powers<Text>, offset: Number }
+type Defined { unit: Text, size: Number, units: Powers<Text>, lone_unit: Text?, offset: Number }
   claim @size.value().is_positive()
 
 // Each definition comes after those that it rests on, and a unit's rank is its place in that list.
@@ -99,7 +99,7 @@ fn Definitions.add(edit self, defined: Defined) fails TooLarge {
 
   claim if succeeds { @list == old @list + [defined] }
 
-  beneath = @full_offset(defined.units).over(defined.size)
+  beneath = @full_offset(defined.lone_unit).over(defined.size)
   @full_offsets[defined.unit] = defined.offset.plus(beneath).bounded()
   @ranks[defined.unit] = @list.size
   @list.push(defined)
@@ -110,10 +110,10 @@ fn read_definition(table: Table, definition: Definition) -> Defined fails Defini
 
   number = parse_number(definition.number) catch e { fail :bad_number(e) }
   if not number.is_positive() { fail :not_positive }
-  product = parse(table, definition.text) catch e { fail :bad_text(e) }
+  Label { product, lone_unit } = read_label(table, definition.text) catch e { fail :bad_text(e) }
   offset = parse_number(definition.offset) catch e { fail :bad_offset(e) }
   size = number.times(Number.of_factor(product.factor)).bounded() catch _ { fail :too_large }
-  Defined { unit: definition.unit, size, units: product.units, offset }
+  Defined { unit: definition.unit, size, units: product.units, lone_unit, offset }
 }
 
 // Lists the definitions' places, with each after those of the units in its product.
@@ -143,13 +143,12 @@ fn dependency_order(unsorted: [Defined], places: Map<Text, Size>) -> List<u32>
   order
 }
 
-// Returns how far above the base units' zero these units have theirs, counted in their own steps.
-// It's 459.67 for `°F`. An offset only counts for a unit that's alone, to the power 1.
-internal fn Definitions.full_offset(self, units: Powers<Text>) -> Number {
-  if units.list is [only] and only.exponent == 1 and @full_offsets.get(only.base) is some(offset) {
-    return offset
-  }
+// Returns how far above the base units' zero a label's lone unit has its own, counted in its steps.
+// It's 459.67 for `°F`, and 0 for a label that has no lone unit.
+internal fn Definitions.full_offset(self, lone_unit: Text?) -> Number {
+  claim if lone_unit is none { result.is_zero() }
 
+  if lone_unit is some(unit) and @full_offsets.get(unit) is some(offset) { return offset }
   Number.whole(0)
 }
 
@@ -278,8 +277,8 @@ internal spec fn Definitions.base_exponent(self, units: Powers<Text>, base: Text
 // to itself. That settles `unit_exponent`, without a word about ranks.
 internal spec fn Definitions.follows(self, table: Table, given: [Definition]) -> Bool {
   (every definition in given {
-    parse(table, definition.text) returns product and every base: Text {
-      @unit_exponent(definition.unit, base) == @base_exponent(product.units, base)
+    read_label(table, definition.text) returns label and every base: Text {
+      @unit_exponent(definition.unit, base) == @base_exponent(label.product.units, base)
     }
   })
     and every unit: Text {

@@ -109,6 +109,7 @@ internal fn Number.plus(self, other: Number) -> Number {
 
 internal fn Number.minus(self, other: Number) -> Number {
   claim result.value().equals(@value().minus(other.value()))
+  claim if @is_zero() and other.is_zero() { result.is_zero() }
 
   @plus(Number { numerator: other.numerator.neg(), denominator: other.denominator })
 }

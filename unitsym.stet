@@ -80,7 +80,7 @@ pub fn parse(table: Table, text: Str) -> Product fails ParseError {
   product_of(table, terms(table, text))
 }
 
-fn product_of(table: Table, found: [Term]) -> Product fails ParseError {
+internal fn product_of(table: Table, found: [Term]) -> Product fails ParseError {
   proved require every term in found { table.is_reading(term.symbol, term.reading) }
   claim if succeeds { is_product_of(table, found, result) }
   claim succeeds == totals_fit(table, found)

@@ -6,8 +6,8 @@ spec fn Defined.rests_on(self, unit: Text) -> Bool { @units.list.any(power => po
 
 spec fn is_read(table: Table, definition: Definition, defined: Defined) -> Bool {
   defined.unit == definition.unit
-    and parse(table, definition.text) returns product
-    and defined.units == product.units
+    and read_label(table, definition.text) returns label
+    and defined.units == label.product.units
 }
 
 spec fn are_places(unsorted: [Defined], places: Map<Text, Size>) -> Bool {

@@ -1,6 +1,6 @@
 // Converts between labels as an importer does.
 
-import unitsym { Conversion, ConversionError, ParseError }
+import unitsym { Conversion, ConversionError, Converter, ParseError, Prefix, Table, Unit }
 import ./lab { define, lab_with }
 
 fn between(from: Str, to: Str) -> Conversion { lab_with([]).conversion(from, to) }
@@ -44,8 +44,8 @@ test scale_and_offset {
   "degF", "°C"  => "5/9 -160/9"
   "°F", "K"     => "5/9 45967/180"
   "m°C", "K"    => "1/1000 5463/20"
-  "°C m/m", "K" => "1 5463/20"
-  "°C²/°C", "K" => "1 5463/20"
+  "°C m/m", "K" => "1 0"
+  "°C²/°C", "K" => "1 0"
   "K", "m°C"    => "1000 -273150"
   "°C", "K %"   => "100 27315"
 }
@@ -62,8 +62,9 @@ test "a difference of temperatures uses the scale alone" {
 }
 
 test "a definition's text has an offset just where a label would" {
-  converter = lab_with([define("x", "2", "k°C m/m", "1"), define("y", "1", "°C min/s")])
-  expect "{converter.conversion("x", "K").apply("0")}" == "45463/20"
+  (text, zero) = each(("k°C", "45463/20"), ("k°C m/m", "2000"))
+  converter = lab_with([define("x", "2", text, "1"), define("y", "1", "°C min/s")])
+  expect "{converter.conversion("x", "K").apply("0")}" == zero
   expect "{converter.conversion("y", "K").apply("1")}" == "60"
 }
 
@@ -132,7 +133,6 @@ test "a scale or an exponent that's too large is refused" {
     ("L^4000000000000000000", "m"),
     ("%^9000000000000000000", "%^-9000000000000000000"),
     ("km^6000 min^2000", "m^6000 s^2000"),
-    ("°C (km/m)^999999999", "K (km/m)^999999999"),
     ("%^20000", "(cm/m)^20000"),
   )
 
@@ -140,7 +140,19 @@ test "a scale or an exponent that's too large is refused" {
   expect between(to, from) fails :too_large
 }
 
+test "an offset that's too large is refused, even if the scale is 1" {
+  table = Table.new(["K", "°C"].map(symbol => Unit { symbol, accepts: :any_prefix }), [
+    Prefix { symbol: "H", exponent: 999_999_999 },
+  ])
+
+  converter = Converter.new(table, [define("°C", "1", "K", "273.15")])
+  expect converter.conversion("H°C", "HK") fails :too_large
+  expect converter.conversion("HK", "H°C") fails :too_large
+  expect converter.conversion("H°C", "H°C").offset.is_zero()
+}
+
 test "what two labels share cancels, however large it is" {
+  expect scale("°C (km/m)^999999999", "K (km/m)^999999999") == "1"
   expect scale("km^999999999", "km^999999999") == "1"
   expect scale("ft^999999999 h", "ft^999999999 min") == "60"
   expect scale("°C (km/m)^999999999", "°C (km/m)^999999999") == "1"
