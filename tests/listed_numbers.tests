@@ -1,0 +1,53 @@
+// Tells a plain exponent from the number in a listed unit, where a prefix comes before them.
+
+import unitsym { ParseError, Problem, Reading, parse }
+import ./ocean { ocean_table, table_where }
+
+test "a prefix that a listed unit doesn't accept leaves an unknown symbol, number and all" {
+  problem = Problem.symbol(:unknown("kCO2"))
+  expect parse(ocean_table(), "kCO2") fails ParseError { at: 0, problem }
+  expect parse(ocean_table(), "g/kCO2") fails ParseError { at: 2, problem }
+}
+
+fn parsed(text: Str) -> Text { "{parse(ocean_table(), text)}" }
+
+test parsed {
+  "CO2"   => "CO2"
+  "kCO²"  => "10⁶ CO²"
+  "kCO^2" => "10⁶ CO²"
+  "kCO+2" => "10⁶ CO²"
+  "kCO02" => "10⁶ CO²"
+  "kCO3"  => "10⁹ CO³"
+  "min2"  => "min²"
+  "km2"   => "10⁶ m²"
+}
+
+test "a symbol that's unknown is no collision" {
+  expect ocean_table().collisions().map(collision => collision.symbol) == ["CO2"]
+}
+
+test "km2 is unknown beside an m2 that accepts no prefix" {
+  table = table_where(prefixed: ["m"], bare: ["m2"])
+  expect parse(table, "km2") fails ParseError { at: 0, problem: :symbol(:unknown("km2")) }
+  expect "{parse(table, "km²")}" == "10⁶ m²"
+}
+
+test "km2 is refused with both readings if m and m2 each accept the prefix" {
+  problem = Problem.symbol(:ambiguous("km2", [
+    Reading { prefix: "k", unit: "m2" },
+    Reading { prefix: "k", unit: "m" },
+  ]))
+
+  expect parse(table_where(prefixed: ["m", "m2"], bare: []), "km2") fails ParseError {
+    at: 0,
+    problem,
+  }
+}
+
+test "a prefix that only the listed unit accepts is on that unit" {
+  expect "{parse(table_where(prefixed: ["CO2"], bare: ["CO"]), "kCO2")}" == "10³ CO2"
+}
+
+test "a whole unit takes a plain exponent, even if it's spelled like a prefix on another" {
+  expect "{parse(table_where(prefixed: ["in"], bare: ["min", "in2"]), "min2")}" == "min²"
+}
