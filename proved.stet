@@ -9,7 +9,7 @@ import ./factor { Factor }
 import ./grammar {
   Kind, Part, digit_value, number_at, after_all, after_char, after_spaces, base_end, char_at,
   digits_at, exponent_at, has_unclear_slash, inside, is_at, is_well_formed, join_at, parts_from,
-  parts_of, power_sign_end, product_end, stem_of,
+  parts_of, power_sign_end, product_end, stem_of, symbol_at,
 }
 import ./numeral { parse_number }
 import ./plain { parts_under }
@@ -169,6 +169,20 @@ pub proof fn square_kilometer(units: [Unit], prefixes: [Prefix], table: Table, t
 
   terms_of_square_kilometer(table, text)
   if parse(table, text) returns area { million(area.factor) }
+}
+
+// Wherever a text has a prefix on a listed unit, as in `kCO2`, that prefix is never read as being on
+// a power of another unit.
+pub proof fn prefix_stays_on_listed_unit(table: Table, text: Str, prefix: Text, unit: Text) {
+  require table.has_unit(unit)
+
+  claim if terms(table, text) returns found {
+    every term in found {
+      if symbol_at(text, term.at) == prefix + unit and term.reading.prefix == prefix {
+        term.reading.unit == unit
+      }
+    }
+  }
 }
 
 // A product has only one form, so two that have the same exponents are `==`.

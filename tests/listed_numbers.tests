@@ -1,6 +1,6 @@
 // Tells a plain exponent from the number in a listed unit, where a prefix comes before them.
 
-import unitsym { ParseError, Problem, Reading, parse }
+import unitsym { ParseError, Problem, Reading, Table, parse }
 import ./ocean { ocean_table, table_where }
 
 test "a prefix that a listed unit doesn't accept leaves an unknown symbol, number and all" {
@@ -50,4 +50,32 @@ test "a prefix that only the listed unit accepts is on that unit" {
 
 test "a whole unit takes a plain exponent, even if it's spelled like a prefix on another" {
   expect "{parse(table_where(prefixed: ["in"], bare: ["min", "in2"]), "min2")}" == "min²"
+}
+
+type Listing = missing | bare | prefixed
+
+const symbols: List<Text> = ["s", "ks", "s2", "ks2", "s22", "s-2", "s+2", "s02"]
+
+fn outcome(table: Table, text: Str) -> Text {
+  "{parse(table, text)}" catch e { "{e}" }
+}
+
+test "a prefix takes a plain exponent just where no unit is spelled so" (listings: [Listing; 8]) {
+  var prefixed = List<Text>(), bare = List<Text>()
+  for index, listing in listings {
+    if listing is :prefixed { prefixed.push(symbols[index]) }
+    if listing is :bare { bare.push(symbols[index]) }
+  }
+
+  table = table_where(prefixed, bare)
+  for number in ["2", "22", "-2", "−2", "+2", "02"] {
+    text = "ks{number}"
+    if table.has_unit(text) or prefixed.has("s{number}") { continue }  // It has its own reading.
+
+    if table.has_unit("ks") or (prefixed.has("s") and not bare.has("s{number}")) {
+      expect outcome(table, text) == "{parse(table, "ks^{number}")}"
+    } else {
+      expect parse(table, text) fails ParseError { at: 0, problem: :symbol(:unknown(text)) }
+    }
+  }
 }
