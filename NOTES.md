@@ -1,7 +1,7 @@
 # Notes
 
 ## Open questions
-- Is it right to refuse `km2` where the table has both `m` and `m2`, and each accepts `k`? It could be `k` on `m2`, as it was before plain exponents, or km², and those differ a thousandfold. By rule 3 it's refused with both readings, and by rule 6 it's a collision. Listing `km2` as a unit settles it, and so does taking `k` away from either.
+None.
 
 ## Rules that must always hold
 1. A symbol that my table lists as a unit is that unit, and is never read as a prefix on something else.
@@ -14,6 +14,7 @@
 8. Unless it's refused as too large, converting there and back gives exactly the value that I began with, and going by way of a third label gives the same as going directly.
 9. Labels with different base units are never converted.
 10. A conversion between two labels that each have several symbols never has an offset.
+11. A prefix on a unit that my table lists is never read as that prefix on a power of another unit.
 
 ## Other rules
 - `a/b/c`, and so `mg/kg/d`, is refused with both readings, `(mg/kg)/d` and `mg/(kg/d)`.
@@ -28,9 +29,10 @@
 - The message for an unknown symbol ends with the code points of its characters outside ASCII, if it has any, as in ` (it has U+00B5, U+200B)`. Each is given once, in the order of first appearance, with at least four hexadecimal digits, in capitals.
 - A table is refused if it lists a unit or a prefix twice, if a unit accepts a prefix that isn't listed, or if a symbol is empty or has white space, a superscript digit or sign, or one of `· ⋅ ∙ × * / ( ) ^`. No unit can be called `1`.
 - Digits, dots and hyphens are parts of symbols. So `mmH2O` and `CO2` can be units, and `m2s`, `m2.5`, `N.m` and `10 m` have unknown symbols, unless the table lists them.
-- A number at the end of a symbol is a plain exponent only if the table has no reading of the symbol with that number in it. So `m2` is the unit `m2` if that's listed, even beside `m`, and `kCO2` is `k` on a listed `CO2`.
+- A number at the end of a symbol is a plain exponent only if the table has no reading of the symbol with that number in it. So `m2` is the unit `m2` if that's listed, even beside `m`, and `kCO2` is `k` on a listed `CO2` that accepts it.
 - A plain exponent is all the digits at the symbol's end, and the one sign before them, if there is one. So a listed `CO2` is squared as `CO2+2`, and `CO22` can only be a power of `CO`.
 - A plain exponent on an unknown symbol, or with a second exponent after it, is refused as an unknown symbol, number and all, as in `xyz2` and `m2^3`. `dam2` is refused just as `dam²` is.
+- A listed unit with a number never settles a choice of readings. `dam2` is still refused for its two splits if one of `m2` and `am2` is listed without prefixes, and is an unknown symbol if both are. A symbol that's refused with its readings, as `km2` can be, has its powers among them even where they spell a listed unit.
 - `resolve` takes no exponent off a symbol, so `m2` is unknown to it.
 - A listed unit, or a prefix on one, that could also be a symbol with a plain exponent is a collision, whatever the number's size. Unless it's a whole unit, it's refused with all its readings wherever it stands. A power of a collision, such as `dam2`, isn't listed apart from `dam`.
 - A parenthesis that touches its neighbor isn't a multiplication. `bar(g)` and `(m)L` are refused.

@@ -52,6 +52,8 @@ demo/main.stet is a longer example, which reads the labels that you give it as a
 
 **Your table comes before a plain exponent.** If it lists `CO2` or `m2`, those are whole units. If it lists both `m` and `m2`, and each accepts `k`, then `km2` could be `k` on `m2` or km², and is refused with both readings. `collisions` lists `m2` and `km2` for such a table.
 
+A prefix on a unit takes no plain exponent where that unit and that number, as written, spell a listed unit. So if `CO` accepts `k` and a listed `CO2` doesn't, `kCO2` is refused as an unknown symbol, while `kCO²`, `kCO+2` and `kCO3` are powers of `kCO`.
+
 No character is ever skipped or swapped to make a symbol fit, so **removing a file's byte order mark is the importer's job.** The message for an unknown symbol ends with the code points of any characters outside ASCII, as in `(it has U+FEFF)`. That shows a byte order mark, a zero-width space, or an ohm sign where your table has the Greek omega.
 
 Definitions don't change how a label is read, so `J` and `N·m` are different products, even where one converts to the other.
@@ -124,7 +126,8 @@ The proofs about text compare the parser with a separate definition of the notat
 **Symbols and tables**
 - A symbol that's listed as a unit is read as that unit.
 - Any other symbol has to split, byte for byte, into a prefix and a unit that accepts it. With no such split, it's unknown. With just one, it's read that way, unless it could also be a shorter symbol with a plain exponent. In that case, or with several splits, it's refused with all its readings.
-- In a text, a plain exponent is taken off before those two rules apply. A number at a symbol's end counts as one just when no other exponent follows, and the table has a reading of the symbol without the number and none with it.
+- In a text, a plain exponent is taken off before those two rules apply. A number at a symbol's end counts as one just when no other exponent follows, the table has no reading of the symbol with the number, and it has one without it whose unit doesn't spell a listed unit with that number.
+- Wherever a text has a prefix on a listed unit, as in `kCO2`, that prefix is never read as being on a power of another unit.
 - `Table.new` accepts a table just when each symbol can be written and is listed once, no unit is called `1`, and each prefix that a unit names is listed. The table has just those units and prefixes, and each unit accepts what it was said to. A table that's refused has the fault that its error names.
 - `collisions` lists every unit, and every prefix on one, that has two or more readings, counting those with a plain exponent. It gives just those readings, and lists no other symbol.
 
@@ -137,7 +140,7 @@ The proofs about text compare the parser with a separate definition of the notat
 **Particular texts.** These are spelled out in proved.stet, as a check on grammar.stet itself.
 - With any table in which `m` accepts a `k` of 10³ and `km` isn't a unit, `km²` is accepted, and is m² with a factor of exactly one million. So are `km^2`, `km**2`, `km^(2)` and `km**(2)`.
 - Take a symbol of ASCII letters that the table can read, and any digits, with `+`, `-` or no sign. Written in any of the ways `s^-12`, `s**-12`, `s^(-12)` and `s**(-12)`, `terms` gives that one symbol with that number as its exponent, or `exponent_too_large` if the number doesn't fit in 64 bits.
-- The same goes for `s⁻¹²`, and for `s-12` unless the table has a reading of that as one symbol. There the minus sign can also be U+2212.
+- The same goes for `s⁻¹²`, and for `s-12` unless the table has a reading of that as one symbol, or the symbol's unit and that number spell a listed unit. There the minus sign can also be U+2212.
 - A listed unit that starts with an ASCII letter, and has only those, digits, `+` and `-`, is read alone as that unit to the power 1.
 - No text is accepted that has something like `/b c`, `/b*c` or `/b/c` anywhere in it, where b and c are ASCII letters.
 

@@ -59,7 +59,8 @@ pub proof fn spelling_is_ignored(table: Table, text: Str, symbol: Str, sign: Str
   one_operand(text, symbol.size, exponent)
 }
 
-// `s-12` is read just as `s⁻¹²` is, unless the table has a reading of `s-12` as one symbol.
+// `s-12` is read just as `s⁻¹²` is, unless the table has a reading of `s-12` as one symbol. So is
+// `ks-12` as `ks⁻¹²`, unless the table has a reading of that or lists `s-12`.
 pub proof fn plain_is_like_superscript(
   table: Table,
   text: Str,
@@ -72,7 +73,9 @@ pub proof fn plain_is_like_superscript(
   require digits.size > 0, every byte in digits.bytes { byte.is_digit() }
   require table.can_read(symbol)
   require text == symbol + raised_sign(sign) + raised(digits)
-    or (text == symbol + sign + digits and not table.knows(text))
+    or (text == symbol + sign + digits and not table.knows(text) and every reading: Reading {
+      if table.reads_as(symbol, reading) { not table.lists(reading.unit + sign + digits) }
+    })
 
   spec exponent = if sign is "-" | "−" { -decimal(digits) } else { decimal(digits) }
 
@@ -171,8 +174,8 @@ pub proof fn square_kilometer(units: [Unit], prefixes: [Prefix], table: Table, t
   if parse(table, text) returns area { million(area.factor) }
 }
 
-// Wherever a text has a prefix on a listed unit, as in `kCO2`, that prefix is never read as being on
-// a power of another unit.
+// Wherever a text has a prefix on a listed unit, as in `kCO2`, that prefix is never read as being
+// on a power of another unit.
 pub proof fn prefix_stays_on_listed_unit(table: Table, text: Str, prefix: Text, unit: Text) {
   require table.has_unit(unit)
 

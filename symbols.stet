@@ -237,13 +237,16 @@ pub fn Table.resolve(self, symbol: Str) -> Reading fails SymbolError {
 }
 
 // Returns what comes before a symbol's plain exponent, such as the `km` of `km2`, or none if it has
-// no such exponent. The table comes first, so the 2 of a listed `CO2` isn't one.
+// no such exponent. The table comes first, so the 2 of a listed `CO2` isn't one, even after a
+// prefix that only `CO` accepts.
 internal fn Table.before_exponent(self, symbol: Str) -> Str? {
   from symbol
   claim result == @plain_base(symbol)
 
   stem = try before_number(symbol)
-  if @readings(symbol).is_empty() and not @readings(stem).is_empty() { stem } else { none }
+  if not @readings(symbol).is_empty() { return none }
+  number = symbol.last_bytes(symbol.size - stem.size)
+  if @readings(stem).any(each => not @has_unit(each.unit + number)) { stem } else { none }
 }
 
 // A symbol that the table can read in more than one way. If one is a whole unit, it comes first.
@@ -461,10 +464,22 @@ pub spec fn Table.has_rivals(self, symbol: [u8]) -> Bool {
   }
 }
 
-// A number is a plain exponent if the table knows the symbol without it, and doesn't with it.
+pub spec fn Table.lists(self, spelling: [u8]) -> Bool {
+  any unit: Text { @has_unit(unit) and unit == spelling }
+}
+
+// Whether the stem has a reading whose unit doesn't spell a listed one with the number after it.
+pub spec fn Table.takes_exponent(self, stem: [u8], number: [u8]) -> Bool {
+  any reading: Reading {
+    @is_reading(stem, reading) and not @lists(reading.unit + number)
+  }
+}
+
+// A number is a plain exponent if the stem can take it, and the table doesn't know the symbol with
+// it.
 pub spec fn Table.plain_base(self, symbol: [u8]) -> List<u8>? {
   stem = try stem_of(symbol)
-  if @knows(stem) and not @knows(symbol) { stem } else { none }
+  if @takes_exponent(stem, symbol[stem.size..]) and not @knows(symbol) { stem } else { none }
 }
 
 // Whether the reading is the whole unit, or else the only one.

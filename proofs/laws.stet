@@ -211,7 +211,9 @@ proof fn plain_operand(table: Table, text: [u8], base: [u8], sign: [u8], digits:
   require base.size > 0, every byte in base { byte.is_letter() }
   require sign == "" or sign == "+" or sign == "-" or sign == "−"
   require digits.size > 0, every byte in digits { byte.is_digit() }
-  require text == base + sign + digits, table.knows(base), not table.knows(text)
+  require text == base + sign + digits,
+    table.takes_exponent(base, sign + digits),
+    not table.knows(text)
 
   claim is_well_formed(text) and not has_unclear_slash(text)
   claim parts_under(table, text) == [

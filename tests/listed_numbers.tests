@@ -1,6 +1,6 @@
 // Tells a plain exponent from the number in a listed unit, where a prefix comes before them.
 
-import unitsym { ParseError, Problem, Reading, Table, parse }
+import unitsym { ParseError, Prefix, Problem, Reading, Table, Unit, parse }
 import ./ocean { ocean_table, table_where }
 
 test "a prefix that a listed unit doesn't accept leaves an unknown symbol, number and all" {
@@ -78,4 +78,24 @@ test "a prefix takes a plain exponent just where no unit is spelled so" (listing
       expect parse(table, text) fails ParseError { at: 0, problem: :symbol(:unknown(text)) }
     }
   }
+}
+
+test "a listed number doesn't settle which of two splits is meant" {
+  units = ["m", "am"].map(symbol => Unit { symbol, accepts: :any_prefix })
+  prefixes: List<Prefix> = [
+    Prefix { symbol: "da", exponent: 1 },
+    Prefix { symbol: "d", exponent: -1 },
+  ]
+  with_bare = Table.new(units + [Unit { symbol: each("m2", "am2") }], prefixes)
+  expect outcome(with_bare, "dam2") == `at byte 0: the symbol dam could be "da+m or d+am"`
+
+  with_both = Table.new(units + [Unit { symbol: "m2" }, Unit { symbol: "am2" }], prefixes)
+  expect parse(with_both, "dam2") fails ParseError { at: 0, problem: :symbol(:unknown("dam2")) }
+
+  with_rival = Table.new(
+    units + [Unit { symbol: "m2" }, Unit { symbol: "am2", accepts: :any_prefix }],
+    prefixes,
+  )
+  expect outcome(with_rival, "dam2")
+    == `at byte 0: the symbol dam2 could be "d+am2 or da+m^2 or d+am^2"`
 }
