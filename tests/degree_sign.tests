@@ -1,0 +1,29 @@
+// Refuses a superscript zero that may have been typed for a degree sign.
+
+import unitsym { parse }
+import ./ocean { ocean_table }
+
+fn outcome(text: Str) -> Text {
+  "{parse(ocean_table(), text)}" catch e { "{e}" }
+}
+
+const is_a_zero = "⁰ is a zero and not a degree sign, and a symbol can't touch it"
+
+test "a symbol can't touch a superscript that ends in a zero" {
+  (text, at) = each(("kJ/(kg⁰K)", 9), ("W/(m²⁰C)", 9), ("W/m⁰C", 6), ("m¹⁰s", 6), ("(kg)⁰K", 7))
+  expect outcome(text) == "at byte {at}: {is_a_zero}"
+}
+
+test outcome {
+  "m¹⁰ s"    => "m¹⁰·s"
+  "m¹⁰·s"    => "m¹⁰·s"
+  "m^10s"    => "m¹⁰·s"
+  "m⁰¹s"     => "m·s"
+  "m⁰"       => "1"
+  "m⁰ K"     => "K"
+  "W/(m²K)"  => "K⁻¹·W·m⁻²"
+  "W/(m²°C)" => "W·m⁻²·°C⁻¹"
+  "m⁰1"      => "at byte 4: expected a space, · or /"
+  "m⁰(s)"    => "at byte 4: expected a space, · or /"
+  "⁰C"       => "at byte 0: expected a unit"
+}
