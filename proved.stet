@@ -17,7 +17,7 @@ import ./powers { Powers }
 import ./primes { is_prime, multiplicity }
 import ./unitsym { Converter, Number, Prefix, Product, Reading, Table, Unit, parse, terms }
 
-// The first five are worded without grammar.stet, so a mistake there would show here.
+// The first six are worded without grammar.stet, so a mistake there would show here.
 
 // No text is ever read that has something like `/b c`, `/b*c` or `/b/c` anywhere in it.
 pub proof fn slash_is_never_guessed(table: Table, text: Str, slash: Size, gap: Size) {
@@ -33,6 +33,13 @@ pub proof fn slash_is_never_guessed(table: Table, text: Str, slash: Size, gap: S
     run_has_no_slash(text, 0, :space, slash)
     slash_is_found(text, after_spaces(text, 0), false, 1, slash)
   }
+}
+
+// No text is ever read that has something like `⁰C` anywhere in it, where a degree may be meant.
+pub proof fn degree_is_never_an_exponent(table: Table, text: Str, zero: Size) {
+  require zero + 3 < text.size, text.bytes[zero..zero + 3] == "⁰", text[zero + 3].is_letter()
+
+  claim not (parse(table, text) succeeds)
 }
 
 // A symbol has the same exponent in `s^-12`, `s**-12`, `s^(-12)` and `s**(-12)`, and it's the

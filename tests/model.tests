@@ -132,7 +132,9 @@ fn operand(edit rest: Str, reach: Reach) -> Value? {
     value = Value {}.times(value, try number(edit rest, "+", "-−", plain_digits))
     if is_enclosed and not eat(edit rest, ")") { return none }
   } else if first_of(rest, "⁺⁻" + raised_digits) is not none {
-    value = Value {}.times(value, try number(edit rest, "⁺", "⁻", raised_digits))
+    exponent = try number(edit rest, "⁺", "⁻", raised_digits)
+    value = Value {}.times(value, exponent)
+    can_touch_a_word = exponent % 10 != 0
   } else {
     can_touch_a_word = false
   }
@@ -241,7 +243,7 @@ test "every character up to U+3000 agrees with the model" {
       expect_agreement(table, text)
     }
 
-    for text in ["m{c}", "m{c}1", "m1{c}"] { expect_agreement(table, text) }
+    for text in ["m{c}", "m{c}1", "m1{c}", "m⁰{c}s", "m²{c}s"] { expect_agreement(table, text) }
   }
 }
 
@@ -289,6 +291,7 @@ fn Step.written_exponent(self, is_after_symbol: Bool) -> Text {
 test "longer texts agree with the model" (steps: Steps, indent: u8) {
   table = small_table()
   var text = "{"\u{2009}".repeat(indent)}km", depth = 0, can_be_touched = false
+  var has_touched_zero = false
   for step in steps {
     word = words[step.word % words.size]
     space = step.one_of(spaces)
@@ -300,6 +303,7 @@ test "longer texts agree with the model" (steps: Steps, indent: u8) {
       :spaced_slash => "{space}/{space}"
     })
 
+    if text.ends_with("⁰") { has_touched_zero = true }
     if step.opens {
       text.add("(")
       depth += 1
@@ -316,7 +320,7 @@ test "longer texts agree with the model" (steps: Steps, indent: u8) {
     can_be_touched = step.notation is not (:unwritten | :plain)
 
     whole = text + ")".repeat(depth)
-    expect model(whole, :narrow) is not none
+    expect (model(whole, :narrow) is none) == has_touched_zero
     expect_agreement(table, whole)
   }
 }
