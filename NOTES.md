@@ -8,7 +8,7 @@ None.
 2. A symbol is only read as a prefix and a unit that spell it exactly, case included, and only if that unit accepts that prefix. No character of a label is ever skipped or swapped to make a symbol fit.
 3. Nothing is guessed for me. A symbol with two splits, or a form like `a/b c`, is refused with its readings.
 4. The factor is exact, and an exponent applies to the prefix too. No exponent is ever rounded or wrapped around.
-5. Texts that mean the same product are read as equal products, however they're written. They convert with the same scale, and can differ only in whether an offset counts. An exponent means the same however it's spelled, so a plain one means just what it does as a superscript.
+5. Texts that mean the same product are read as equal products, however they're written. They convert with the same scale, and can differ only in whether an offset counts. An exponent that's read means the same however it's spelled, so a plain one means just what it does as a superscript.
 6. The list of collisions has every spelling that my table can read in two ways, and nothing else.
 7. No text, definition, label or value crashes or hangs my importer.
 8. Unless it's refused as too large, converting there and back gives exactly the value that I began with, and going by way of a third label gives the same as going directly.
@@ -35,6 +35,7 @@ None.
 - A listed unit with a number never settles a choice of readings. `dam2` is still refused for its two splits if one of `m2` and `am2` is listed without prefixes, and is an unknown symbol if both are. A symbol that's refused with its readings, as `km2` can be, has its powers among them even where they spell a listed unit.
 - `resolve` takes no exponent off a symbol, so `m2` is unknown to it.
 - A listed unit, or a prefix on one, that could also be a symbol with a plain exponent is a collision, whatever the number's size. Unless it's a whole unit, it's refused with all its readings wherever it stands. A power of a collision, such as `dam2`, isn't listed apart from `dam`.
+- An ASCII digit or a `(` that touches a `⁰` is `expected_operator`, as after any other exponent. Any other start of a symbol is `symbol_touches_zero`.
 - A parenthesis that touches its neighbor isn't a multiplication. `bar(g)` and `(m)L` are refused.
 - Empty text is refused, and so is `/s`. The empty product is `1`.
 - An unclear slash is refused even if both readings come to the same product. With several slashes, one reading has each divide by just the next operand, and the other by all the rest of its group. The readings keep each exponent as it was spelled.

@@ -45,7 +45,7 @@ demo/main.stet is a longer example, which reads the labels that you give it as a
 
 ## What it reads
 - **A symbol** is a whole unit, or else one prefix on a unit that accepts it. One that splits in two ways is refused with its readings. Case always matters.
-- **A product** is written with white space or one of `· ⋅ ∙ × *`. A symbol can also follow an exponent directly, as in `W/(m²K)`, unless that's a plain one.
+- **A product** is written with white space or one of `· ⋅ ∙ × *`. A symbol can also follow an exponent directly, as in `W/(m²K)`, unless that's a plain one, or a superscript that ends in `⁰`. That zero is often typed for a degree sign, so `kJ/(kg⁰K)` is a fault of syntax, `symbol_touches_zero`. So is `m¹⁰s`, which you can write as `m¹⁰ s`.
 - **An exponent** is a whole number, written as in `s⁻²`, `s^-2`, `s**-2`, `s^(-2)` or `s**(-2)`, directly after a symbol or a group. It has no spaces, and it applies to the prefix too. Fractions such as `m^(1/2)` are refused.
 - **A plain exponent** is the same number straight after a symbol, as in `m2`, `s-1` or `m+2`. It ends the symbol, and is its only exponent, so `m 2`, `m2s`, `m2^3` and `(m/s)2` are refused.
 - **A slash** divides by one symbol or one group in parentheses, which has to come last. `a/b c`, `a/b·c` and `a/b/c` are refused with both readings, as texts that you can parse, if their exponents fit in 64 bits. Write `1/s` for a reciprocal.
@@ -143,6 +143,7 @@ The proofs about text compare the parser with a separate definition of the notat
 - The same goes for `s⁻¹²`, and for `s-12` unless the table has a reading of that as one symbol, or the symbol's unit and that number spell a listed unit. There the minus sign can also be U+2212.
 - A listed unit that starts with an ASCII letter, and has only those, digits, `+` and `-`, is read alone as that unit to the power 1.
 - No text is accepted that has something like `/b c`, `/b*c` or `/b/c` anywhere in it, where b and c are ASCII letters.
+- No text is accepted that has an ASCII letter straight after a `⁰`, anywhere in it.
 
 **Conversions.** It's proved that conversions agree with each other. That a scale and an offset are the ones that your definitions give is only tested. So are reading and printing a number, and just which definitions, cells and sizes are refused.
 - Converting a value there and back gives exactly that value, and going by way of a third label gives the same value as going directly, whenever none of the steps is refused.
@@ -162,7 +163,7 @@ The proofs about text compare the parser with a separate definition of the notat
 ## What's only tested
 - That grammar.stet is the notation that's described above. The parser is compared with a separate model, on every text of up to five characters from an alphabet of ten, on short exponents in every spelling, on every character up to U+3000, and on longer generated texts.
 - The two readings that come with an unclear slash. The same tests check that they add only parentheses and spaces, and that they parse to the model's values. Examples check that each exponent keeps its spelling.
-- Which fault of syntax is named and where, on every short text from an alphabet of twelve.
+- Which fault of syntax is named and where, on every short text from an alphabet of thirteen.
 - That a plain exponent and its superscript give the same product or the same refusal inside a longer label, on generated exponents in eight labels.
 - The position of an exponent that `terms` finds too large, which of several faults of one kind is named, which of a table's faults is named, and the wording of messages, including an unknown symbol's code points. These have at most examples.
 - That a fraction is in lowest terms, turning a factor into a float or text, the order of collisions and their `winner()`, that no collision or reading is listed twice, and using a `Product` as a Map's key.

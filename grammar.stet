@@ -174,7 +174,8 @@ pub spec fn join_at(text: [u8], end: Int, has_exponent: Bool) -> Join? {
   if is_at(text, at, :times) { return Join { next: after_sign } }
 
   is_digit = char_at(text, at) is some(c) and '0' <= c <= '9'
-  may_touch = has_exponent and is_at(text, at, :symbol) and not is_digit
+  is_after_zero = 3 <= end <= text.size and text[end - 3..end] == "⁰"
+  may_touch = has_exponent and is_at(text, at, :symbol) and not is_digit and not is_after_zero
   if at > end or may_touch { Join { next: at } } else { none }
 }
 

@@ -13,10 +13,12 @@ pub type Problem =
   | symbol(SymbolError)
   | ambiguous_division(DivisionReadings)
   | exponent_too_large
+  | symbol_touches_zero  // As in `kg⁰K`, where the `⁰` may have been typed for `°`.
 
 // Whether it says that the text doesn't follow the grammar.
 pub spec fn Problem.is_syntax(self) -> Bool {
   self is :expected_unit | :expected_operator | :expected_digits | :unmatched_parenthesis
+    or self is :symbol_touches_zero
 }
 
 // The whole text, with parentheses added to settle how far each slash reaches.
@@ -39,6 +41,7 @@ Problem is Shown {
       :symbol(error) => "{error}"
       :ambiguous_division(readings) => "this could mean {readings.narrow} or {readings.wide}"
       :exponent_too_large => "an exponent doesn't fit in 64 bits"
+      :symbol_touches_zero => "⁰ is a zero and not a degree sign, and a symbol can't touch it"
     }
   }
 }

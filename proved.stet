@@ -8,8 +8,8 @@ import ./converter {
 import ./factor { Factor }
 import ./grammar {
   Kind, Part, digit_value, number_at, after_all, after_char, after_spaces, base_end, char_at,
-  digits_at, exponent_at, has_unclear_slash, inside, is_at, is_well_formed, join_at, parts_from,
-  parts_of, power_sign_end, product_end, stem_of, symbol_at,
+  digits_at, exponent_at, has_unclear_slash, inside, is_at, is_well_formed, join_at, kind_of,
+  parts_from, parts_of, power_sign_end, product_end, stem_of, symbol_at,
 }
 import ./numeral { parse_number }
 import ./plain { parts_under }
@@ -30,7 +30,7 @@ pub proof fn slash_is_never_guessed(table: Table, text: Str, slash: Size, gap: S
   letters_are_a_symbol(text, slash + 1, gap)
   prove after_spaces(text, gap) == if text[gap] == ' ' { gap + 1 } else { gap }
   if is_well_formed(text) {
-    run_has_no_slash(text, 0, :space, slash)
+    run_stops_at(text, 0, :space, slash)
     slash_is_found(text, after_spaces(text, 0), false, 1, slash)
   }
 }
@@ -40,6 +40,9 @@ pub proof fn degree_is_never_an_exponent(table: Table, text: Str, zero: Size) {
   require zero + 3 < text.size, text.bytes[zero..zero + 3] == "⁰", text[zero + 3].is_letter()
 
   claim not (parse(table, text) succeeds)
+
+  run_stops_at(text, 0, :space, zero)
+  product_stops_at_zero(text, after_spaces(text, 0), zero)
 }
 
 // A symbol has the same exponent in `s^-12`, `s**-12`, `s^(-12)` and `s**(-12)`, and it's the

@@ -231,7 +231,7 @@ fn read_join(edit input: Scanner, previous: Operand) -> Bool fails ParseError {
       and after_spaces(input.text, input.position()) == join.next
   }
 
-  claim if fails error { error.problem is :expected_operator }
+  claim if fails error { error.problem is :expected_operator | :symbol_touches_zero }
   claim if fails error { input.text.is_boundary(error.at) }
 
   if input.eat(c => c == '/') { return true }
@@ -242,6 +242,10 @@ fn read_join(edit input: Scanner, previous: Operand) -> Bool fails ParseError {
   // digit.
   is_before_symbol = input.peek() is some(next) and is_symbol_char(next) and not next.is_digit()
   if previous.exponent is none or not is_before_symbol { fail input.error(:expected_operator) }
+
+  // The `⁰` of `kg⁰K` is likely meant as a degree sign, and as an exponent it would delete the
+  // `kg`.
+  if input.text.bytes[..previous.end].ends_with("⁰") { fail input.error(:symbol_touches_zero) }
   false
 }
 

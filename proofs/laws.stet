@@ -33,51 +33,55 @@ spec fn is_unclear_slash(text: [u8], slash: Int) -> Bool {
     and not join.is_last
 }
 
-proof fn char_has_no_slash(text: [u8], at: Int, slash: Int) {
-  require 0 <= slash < text.size, text[slash] == '/', at <= slash
-  claim if at == slash {
-    char_at(text, at) == '/' and after_char(text, at) == at + 1
-  } else {
-    after_char(text, at) <= slash
+proof fn char_stops_at(text: [u8], at: Int, stop: Int) {
+  require char_at(text, stop) is not none, at < stop
+  claim after_char(text, at) <= stop
+}
+
+proof fn run_stops_at(text: [u8], at: Int, kind: Kind, stop: Int) {
+  require char_at(text, stop) is some(c) and kind_of(c) != kind, at <= stop
+  decreases text.size - at
+  claim after_all(text, at, kind) <= stop
+
+  if is_at(text, at, kind) {
+    char_stops_at(text, at, stop)
+    run_stops_at(text, after_char(text, at), kind, stop)
   }
 }
 
-proof fn run_has_no_slash(text: [u8], at: Int, kind: Kind, slash: Int) {
-  require 0 <= slash < text.size, text[slash] == '/', at <= slash, kind != :slash
-  decreases text.size - at
-  claim after_all(text, at, kind) <= slash
-
-  if is_at(text, at, kind) { run_has_no_slash(text, after_char(text, at), kind, slash) }
+// No exponent has a slash or a letter in it.
+spec fn ends_exponent(text: [u8], stop: Int) -> Bool {
+  0 <= stop < text.size and (text[stop] == '/' or text[stop].is_letter())
 }
 
-proof fn digits_have_no_slash(text: [u8], at: Int, is_raised: Bool, so_far: Int, slash: Int) {
-  require 0 <= slash < text.size, text[slash] == '/', at <= slash
+proof fn digits_stop_at(text: [u8], at: Int, is_raised: Bool, so_far: Int, stop: Int) {
+  require ends_exponent(text, stop), at <= stop
   decreases text.size - at
-  claim digits_at(text, at, is_raised, so_far).end <= slash
+  claim digits_at(text, at, is_raised, so_far).end <= stop
 
   if char_at(text, at) is some(c) and digit_value(c, is_raised) is some(digit) {
-    digits_have_no_slash(text, after_char(text, at), is_raised, so_far * 10 + digit, slash)
+    digits_stop_at(text, after_char(text, at), is_raised, so_far * 10 + digit, stop)
   }
 }
 
-proof fn number_has_no_slash(text: [u8], at: Int, is_raised: Bool, slash: Int) {
-  require 0 <= slash < text.size, text[slash] == '/', at <= slash
-  claim if number_at(text, at, is_raised) is some(number) { number.end <= slash }
+proof fn number_stops_at(text: [u8], at: Int, is_raised: Bool, stop: Int) {
+  require ends_exponent(text, stop), at <= stop
+  claim if number_at(text, at, is_raised) is some(number) { number.end <= stop }
 
-  digits_have_no_slash(text, at, is_raised, 0, slash)
-  if at < slash {
-    digits_have_no_slash(text, after_char(text, at), is_raised, 0, slash)
+  digits_stop_at(text, at, is_raised, 0, stop)
+  if at < stop {
+    digits_stop_at(text, after_char(text, at), is_raised, 0, stop)
   }
 }
 
-proof fn exponent_has_no_slash(text: [u8], at: Int, slash: Int) {
-  require 0 <= slash < text.size, text[slash] == '/', at <= slash
-  claim if exponent_at(text, at) is some(exponent) { exponent.end <= slash }
+proof fn exponent_stops_at(text: [u8], at: Int, stop: Int) {
+  require ends_exponent(text, stop), at <= stop
+  claim if exponent_at(text, at) is some(exponent) { exponent.end <= stop }
 
-  number_has_no_slash(text, at, true, slash)
+  number_stops_at(text, at, true, stop)
   if power_sign_end(text, at) is some(start) {
     first = if is_at(text, start, :open) { after_char(text, start) } else { start }
-    number_has_no_slash(text, first, false, slash)
+    number_stops_at(text, first, false, stop)
   }
 }
 
@@ -89,8 +93,8 @@ proof fn join_stops_at_slash(text: [u8], end: Int, has_exponent: Bool, slash: In
   }
 
   at = after_spaces(text, end)
-  run_has_no_slash(text, end, :space, slash)
-  if at < slash { run_has_no_slash(text, after_char(text, at), :space, slash) }
+  run_stops_at(text, end, :space, slash)
+  if at < slash { run_stops_at(text, after_char(text, at), :space, slash) }
 }
 
 // The grammar passes over no slash without reading it as one.
@@ -103,17 +107,17 @@ proof fn slash_is_found(text: [u8], at: Int, is_divisor: Bool, outer: Int, slash
   if base_end(text, at) is some(end)
       and exponent_at(text, end) is some(written)
       and join_at(text, written.end, written.end > end) is some(join) {
-    run_has_no_slash(text, at, :symbol, slash)
+    run_stops_at(text, at, :symbol, slash)
     if slash < end {
-      run_has_no_slash(text, after_char(text, at), :space, slash)
-      if product_end(text, inside(text, at)) is some(close) and close <= slash {
-        char_has_no_slash(text, close, slash)
+      run_stops_at(text, after_char(text, at), :space, slash)
+      if product_end(text, inside(text, at)) is some(close) and close < slash {
+        char_stops_at(text, close, slash)
       }
 
       own = if is_divisor { -written.value } else { written.value }
       slash_is_found(text, inside(text, at), false, own * outer, slash)
     } else {
-      exponent_has_no_slash(text, end, slash)
+      exponent_stops_at(text, end, slash)
       join_stops_at_slash(text, written.end, written.end > end, slash)
       if join.next <= slash {
         slash_is_found(text, join.next, join.is_slash, outer, slash)
@@ -122,6 +126,57 @@ proof fn slash_is_found(text: [u8], at: Int, is_divisor: Bool, outer: Int, slash
           and divisor.is_unclear
       }
     }
+  }
+}
+
+// Whether there's a `⁰` here, with a letter straight after it.
+spec fn is_false_degree(text: [u8], zero: Int) -> Bool {
+  0 <= zero < text.size - 3 and text[zero..zero + 3] == "⁰" and text[zero + 3].is_letter()
+}
+
+proof fn join_stops_at_zero(text: [u8], end: Int, has_exponent: Bool, zero: Int) {
+  require is_false_degree(text, zero), end <= zero + 3
+  claim if join_at(text, end, has_exponent) is some(join) { join.next <= zero }
+
+  prove char_at(text, zero) == '⁰'
+
+  if end <= zero {
+    at = after_spaces(text, end)
+    run_stops_at(text, end, :space, zero)
+    if at < zero {
+      char_stops_at(text, at, zero)
+      run_stops_at(text, after_char(text, at), :space, zero)
+    }
+  } else {
+    prove after_spaces(text, end) == end
+  }
+}
+
+// No product gets past such a `⁰`.
+proof fn product_stops_at_zero(text: [u8], at: Int, zero: Int) {
+  require is_false_degree(text, zero), at <= zero
+  decreases text.size - at
+  claim if product_end(text, at) is some(limit) { limit <= zero }
+
+  prove char_at(text, zero) == '⁰'
+
+  if base_end(text, at) is some(end)
+      and exponent_at(text, end) is some(written)
+      and join_at(text, written.end, written.end > end) is some(join) {
+    run_stops_at(text, at, :symbol, zero)
+    if is_at(text, at, :open) {
+      char_stops_at(text, at, zero)
+      run_stops_at(text, after_char(text, at), :space, zero)
+      product_stops_at_zero(text, inside(text, at), zero)
+      if product_end(text, inside(text, at)) is some(close) and close < zero {
+        char_stops_at(text, close, zero)
+      }
+    }
+
+    prove end <= zero
+    exponent_stops_at(text, end, zero + 3)
+    join_stops_at_zero(text, written.end, written.end > end, zero)
+    if not join.is_last { product_stops_at_zero(text, join.next, zero) }
   }
 }
 

@@ -63,13 +63,14 @@ fn lack(good: Str, next: Char?) -> Problem {
 
   if is_in_exponent(good) { return :expected_digits }
   if next == ')' { return :unmatched_parenthesis }
+  if good.ends_with("⁰") and next is some('Ω' | '-') { return :symbol_touches_zero }
   if good.ends_with(" ") { :expected_unit } else { :expected_operator }
 }
 
 fn try_every_ending(start: Str, length: Int) {
   if syntax_fault(start) is some(fault) { expect (start, fault) == (start, expected_fault(start)) }
   if length == 0 { return }
-  for c in "Ω1²⁻^*- ·/()".chars { try_every_ending("{start}{c}", length - 1) }
+  for c in "Ω1²⁰⁻^*- ·/()".chars { try_every_ending("{start}{c}", length - 1) }
 }
 
 test "a fault of syntax is named where the text first goes wrong" {
