@@ -33,6 +33,8 @@ None.
 - A plain exponent is all the digits at the symbol's end, and the one sign before them, if there is one. So a listed `CO2` is squared as `CO2+2`, and `CO22` can only be a power of `CO`.
 - A plain exponent on an unknown symbol, or with a second exponent after it, is refused as an unknown symbol, number and all, as in `xyz2` and `m2^3`. `dam2` is refused just as `dam²` is.
 - A listed unit with a number never settles a choice of readings. `dam2` is still refused for its two splits if one of `m2` and `am2` is listed without prefixes, and is an unknown symbol if both are. A symbol that's refused with its readings, as `km2` can be, has its powers among them even where they spell a listed unit.
+- A formula that isn't listed can be a power, as `N2` is of `N`.
+- `ms-1` is per millisecond, as `ms⁻¹` is.
 - `resolve` takes no exponent off a symbol, so `m2` is unknown to it.
 - A listed unit, or a prefix on one, that could also be a symbol with a plain exponent is a collision, whatever the number's size. Unless it's a whole unit, it's refused with all its readings wherever it stands. A power of a collision, such as `dam2`, isn't listed apart from `dam`.
 - An ASCII digit or a `(` that touches a `⁰` is `expected_operator`, as after any other exponent. Any other start of a symbol is `symbol_touches_zero`.
@@ -45,11 +47,12 @@ None.
 - An error's message escapes control characters, and cuts a symbol or a reading off after 1,000 bytes. Its `Problem` has them whole. A list of code points stops at the last one that fits in 1,000 bytes, and then ends in `...`.
 - A product's units, and a table's collisions, are in the order of their bytes, so capitals come first.
 - A number may end in its point, as `5.` does. Its digits are ASCII, and only its start and its powers of ten can have a sign, so `5/-9` is refused.
+- A cell such as `120/80` is a fraction.
 - A number is too large if, in lowest terms, its numerator or denominator has over 65,536 bits. So is one with a decimal of over 65,536 digits, not counting the zeros at either end, or with a power of ten whose exponent leaves 64 bits, even in `0e99999999999999999999`.
 - A number that's too close to 0 for a float has the float 0, which is the nearest. One that's too large for a float has none.
 - `1` isn't a symbol, so `1 °C` and `°C/1` have the offset of `°C`.
 - A definition rests on the units of its text's product, so one that cancels there doesn't count. `h` as 60 `min h/h` doesn't rest on itself.
-- Of several faults in the definitions, the first definition's is named, in the order of its unit, its number, its text and its offset. Resting on itself comes after those, and an offset that grows too large through other definitions comes last.
+- Of several faults in the definitions, the first definition's is named, in the order of its unit, its number, its text and its offset. Resting on itself comes after those, and an offset that grows too large through other definitions comes last. Of several cycles, any unit that's on one may be named.
 - A definition is refused as too large if its number times its text's prefixes is, as in 1 `km^999999999`, or if the offset that it comes to with those beneath it is. A unit's size in base units has no limit until a conversion needs it.
 - A conversion's faults are reported in this order: the first label, the second label, an exponent that leaves 64 bits on the way to base units, different base units, and a scale or an offset that's too large. So `km^999999999` to `s` is refused for its base units.
 - The prefixes and definitions that two labels share cancel before anything is multiplied out, so `km^999999999` converts to itself. The rest is refused if it's too large at any step, even if a later one would bring it back, as in `%^20000` to `(cm/m)^20000`.

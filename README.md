@@ -113,6 +113,11 @@ fn main() {
 
 Getting a conversion takes time in proportion to the number of definitions. Each one that it uses can add some milliseconds if the numbers are near the limit. Applying it doesn't depend on the definitions.
 
+## What the text can't settle
+Each of these can give an answer that you didn't mean, with no warning.
+- **A whole column heading is read as a product.** With the tesla listed, `T (°F)` is `T·°F`, so converting it to `T (°C)` turns 212 into about 117.8, and not 100. A label is unit text alone, so taking the quantity's name off a heading is the importer's job. Pass just `°F` and `°C`.
+- **A listed `m2` takes its prefix unsquared.** If only `m2` is listed, and it accepts `k`, then `km2` is a thousand `m2`, and not a million. A digit in a listed unit is never an exponent, so list `m`, and leave `m2` out.
+
 ## What's proved
 The proofs about text compare the parser with a separate definition of the notation, which never runs. That's grammar.stet, with `parts_under` in plain.stet for plain exponents. They cover every spelling of an exponent.
 

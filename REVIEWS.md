@@ -1,4 +1,5 @@
 # Reviews
+The owner has since decided all nine of the cases below. README.md and NOTES.md have today's rules.
 
 ## 2027-01-07, after plain exponents (0558475)
 **No bug was found.** I called the package from a separate program, and tried:

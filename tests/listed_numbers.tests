@@ -48,6 +48,10 @@ test "a prefix that only the listed unit accepts is on that unit" {
   expect "{parse(table_where(prefixed: ["CO2"], bare: ["CO"]), "kCO2")}" == "10³ CO2"
 }
 
+test "a listed m2 takes its prefix unsquared" {
+  expect "{parse(table_where(prefixed: ["m2"], bare: []), "km2")}" == "10³ m2"
+}
+
 test "a whole unit takes a plain exponent, even if it's spelled like a prefix on another" {
   expect "{parse(table_where(prefixed: ["in"], bare: ["min", "in2"]), "min2")}" == "min²"
 }

@@ -36,3 +36,9 @@ test "a second symbol makes a unit a step, even if it leaves the same product" {
   expect scale_and_offset(label, "K") == "1 0"
   expect parse(ocean_table(), label) == parse(ocean_table(), "°C")
 }
+
+test "a whole heading is a product, so its temperature is a step" {
+  expect "{parse(ocean_table(), "T (°F)")}" == "T·°F"
+  expect scale_and_offset("T (°F)", "T (°C)") == "5/9 0"
+  expect converted("212", "T (°F)", "T (°C)") == "1060/9"
+}
