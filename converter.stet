@@ -96,6 +96,8 @@ pub fn Converter.conversion(self, from: Str, to: Str) -> Conversion fails Conver
       shift.value(),
       offset.value(),
     )
+
+    // With no lone unit on either side, there's nothing to shift by.
     prove if source.lone_unit is none { carried.is_zero() }
     prove if source.lone_unit is none and target.lone_unit is none { shift.is_zero() }
     prove if shift.is_zero() { offset.is_zero() }

@@ -43,10 +43,7 @@ proof fn run_stops_at(text: [u8], at: Int, kind: Kind, stop: Int) {
   decreases text.size - at
   claim after_all(text, at, kind) <= stop
 
-  if is_at(text, at, kind) {
-    char_stops_at(text, at, stop)
-    run_stops_at(text, after_char(text, at), kind, stop)
-  }
+  if is_at(text, at, kind) { run_stops_at(text, after_char(text, at), kind, stop) }
 }
 
 // No exponent has a slash or a letter in it.
@@ -69,9 +66,6 @@ proof fn number_stops_at(text: [u8], at: Int, is_raised: Bool, stop: Int) {
   claim if number_at(text, at, is_raised) is some(number) { number.end <= stop }
 
   digits_stop_at(text, at, is_raised, 0, stop)
-  if at < stop {
-    digits_stop_at(text, after_char(text, at), is_raised, 0, stop)
-  }
 }
 
 proof fn exponent_stops_at(text: [u8], at: Int, stop: Int) {
@@ -79,10 +73,6 @@ proof fn exponent_stops_at(text: [u8], at: Int, stop: Int) {
   claim if exponent_at(text, at) is some(exponent) { exponent.end <= stop }
 
   number_stops_at(text, at, true, stop)
-  if power_sign_end(text, at) is some(start) {
-    first = if is_at(text, start, :open) { after_char(text, start) } else { start }
-    number_stops_at(text, first, false, stop)
-  }
 }
 
 proof fn join_stops_at_slash(text: [u8], end: Int, has_exponent: Bool, slash: Int) {
@@ -138,17 +128,10 @@ proof fn join_stops_at_zero(text: [u8], end: Int, has_exponent: Bool, zero: Int)
   require is_false_degree(text, zero), end <= zero + 3
   claim if join_at(text, end, has_exponent) is some(join) { join.next <= zero }
 
-  prove char_at(text, zero) == '⁰'
-
   if end <= zero {
     at = after_spaces(text, end)
     run_stops_at(text, end, :space, zero)
-    if at < zero {
-      char_stops_at(text, at, zero)
-      run_stops_at(text, after_char(text, at), :space, zero)
-    }
-  } else {
-    prove after_spaces(text, end) == end
+    if at < zero { run_stops_at(text, after_char(text, at), :space, zero) }
   }
 }
 
@@ -158,21 +141,16 @@ proof fn product_stops_at_zero(text: [u8], at: Int, zero: Int) {
   decreases text.size - at
   claim if product_end(text, at) is some(limit) { limit <= zero }
 
-  prove char_at(text, zero) == '⁰'
-
   if base_end(text, at) is some(end)
       and exponent_at(text, end) is some(written)
       and join_at(text, written.end, written.end > end) is some(join) {
     run_stops_at(text, at, :symbol, zero)
     if is_at(text, at, :open) {
-      char_stops_at(text, at, zero)
       run_stops_at(text, after_char(text, at), :space, zero)
       product_stops_at_zero(text, inside(text, at), zero)
-      if product_end(text, inside(text, at)) is some(close) and close < zero {
-        char_stops_at(text, close, zero)
-      }
     }
 
+    // An exponent may take in the `⁰`, but then the letter touches it, and there's no join.
     prove end <= zero
     exponent_stops_at(text, end, zero + 3)
     join_stops_at_zero(text, written.end, written.end > end, zero)

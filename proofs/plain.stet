@@ -58,6 +58,7 @@ proof fn huge_is_in_part(table: Table, text: [u8], index: Size, operand: Operand
     }
   }
 
+  // The number starts between two characters of its symbol.
   if operand.symbol is some(symbol) { number_follows_stem(symbol) }
 }
 
