@@ -76,6 +76,26 @@ fn main() {
     "{unitsym.parse(table, text)}" == "10⁻⁹⁰⁰⁰⁰⁰ m⁻³⁰⁰⁰⁰⁰·s⁶⁰⁰⁰⁰¹·u7³⁰⁰⁰⁰⁰"
   })
 
+  check("many exponents that end in a zero, and a symbol that touches the last", () => {
+    start = "{"m²s¹⁰ ".repeat(repeats)}m⁰"
+    _ = unitsym.parse(table, "{start}s") catch e {
+      return e == ParseError { at: start.size, problem: :symbol_touches_zero }
+    }
+
+    false
+  })
+
+  check("a prefix on a listed unit of many digits", () => {
+    unit = "m{"2".repeat(repeats)}"
+    units: List<Unit> = [Unit { symbol: "m", accepts: :any_prefix }, Unit { symbol: unit }]
+    listing = Table.new(units, [Prefix { symbol: "k", exponent: 3 }]) catch _ { return false }
+    _ = unitsym.parse(listing, "k{unit}") catch e {
+      return e.problem == :symbol(:unknown("k{unit}"))
+    }
+
+    false
+  })
+
   check("a symbol of many numbers", () => {
     symbol = "m{"-1".repeat(repeats)}"
     _ = unitsym.parse(table, symbol) catch e { return e.problem == :symbol(:unknown(symbol)) }

@@ -64,6 +64,16 @@ fn main() {
     every n in 0..300_000 { to_meters.apply("{n}.125").to_float() == F64(n * 1000 + 125) }
   })
 
+  check("a slope of many symbols that cancel", 30s, () => {
+    slope = "u0{" m m⁻¹".repeat(300_000)}"
+    converter = converter_of([
+      Definition { unit: "u0", number: "1", text: "u1", offset: "1" },
+      Definition { unit: "u2", number: "1", text: slope },
+    ])
+
+    [slope[..], "u2"].all(label => converter.conversion(label, "u1").offset.is_zero())
+  })
+
   check("a long chain", 10s, () => {
     "{converter_of(chain("1", "_")).conversion("u0", last).scale}" == "1"
   })
