@@ -1,8 +1,4 @@
-import ./sample { sample_table }
-
-fn terms_of(text: Str) -> Text {
-  terms(sample_table(), text).map(term => "{term.reading}:{term.exponent}").join(" ")
-}
+import ./tests/helpers { parsed, sample_table, terms_of }
 
 test terms_of {
   "kg"                 => "k+g:1"
@@ -43,46 +39,7 @@ test refusal {
   "m^9223372036854775807"  => "accepted"
   "m^-9223372036854775808" => "accepted"
   "m^9223372036854775808"  => "at byte 2: an exponent doesn't fit in 64 bits"
-  "g dam"                  => `at byte 2: the symbol dam could be "da+m or d+am"`
-  "m Kg"                   => "at byte 2: the symbol Kg is neither a unit nor a prefix that a unit accepts"
 }
-
-test "what only looks like a product or an exponent is an unknown symbol" {
-  (text, at, symbol) = each(
-    ("kWh", 0, "kWh"),
-    ("m2s", 0, "m2s"),
-    ("m^1.5", 3, ".5"),
-    ("m**1.5", 4, ".5"),
-    ("m**1/2", 5, "2"),
-    ("m*2", 2, "2"),
-    ("10 m", 0, "10"),
-  )
-
-  expect terms_of(text) fails ParseError { at, problem: :symbol(:unknown(symbol)) }
-}
-
-test "a symbol that splits in three ways is refused with all three" {
-  table = Table.new(
-    ["bcd", "cd", "d"].map(symbol => Unit { symbol, accepts: :any_prefix }),
-    ["a", "ab", "abc"].map(symbol => Prefix { symbol, exponent: 1 }),
-  )
-
-  readings: List<Reading> = [
-    Reading { prefix: "a", unit: "bcd" },
-    Reading { prefix: "ab", unit: "cd" },
-    Reading { prefix: "abc", unit: "d" },
-  ]
-
-  problem = Problem.symbol(:ambiguous("abcd", readings))
-  expect parse(table, "d/abcd²") fails ParseError { at: 2, problem }
-}
-
-test "no number but 1 is passed over" {
-  number = each("100", "1.73", "10", "11", "01", "1.0", "1e3", "1m", "-1", "0", "2")
-  expect terms_of("L/({number} km)") fails ParseError { at: 3, problem: :symbol(:unknown(number)) }
-}
-
-fn parsed(text: Str) -> Text { "{parse(sample_table(), text)}" }
 
 test parsed {
   "m"          => "m"
@@ -300,41 +257,4 @@ test "an exponent means the same however it's spelled" (exponent: Int) {
       }
     }
   }
-}
-
-const is_unknown = "is neither a unit nor a prefix that a unit accepts"
-
-test "a symbol that only looks right is refused, and the message shows why" {
-  (text, at, symbol, points) = each(
-    ("\u{feff}kg", 0, "\u{feff}kg", "U+FEFF"),
-    ("W/k\u{2126}", 2, "k\u{2126}", "U+2126"),
-    ("\u{b5}\u{200b}m\u{200b}", 0, "\u{b5}\u{200b}m\u{200b}", "U+00B5, U+200B"),
-    ("\u{3a9}·m**2\u{200b}", 8, "\u{200b}", "U+200B"),
-  )
-
-  expect parsed(text) fails ParseError { at, problem: :symbol(:unknown(symbol)) }
-  expect refusal(text) == "at byte {at}: the symbol \"{symbol}\" {is_unknown} (it has {points})"
-}
-
-test "the message for a symbol that's all ASCII has no code points" {
-  expect refusal("xyz") == "at byte 0: the symbol xyz {is_unknown}"
-  expect refusal("µΩ x\u{7f}") == "at byte 5: the symbol \"x\\x7f\" {is_unknown}"
-}
-
-test "a character is named even if the message cuts its symbol off before it" {
-  message = refusal("{"k".repeat(2000)}\u{200b}")
-  expect not message.contains("\u{200b}") and message.ends_with("{is_unknown} (it has U+200B)")
-}
-
-test "a list of code points is cut off after 1,000 bytes" {
-  count = each(125, 126, 5000)
-  var symbol = ""
-  for n in 0..count {
-    symbol.push_char(Char.of(u32(0x4e00 + n)) else panic("it's an ideograph"))
-  }
-
-  whole = List.filled_by(125, n => "U+4E{n.hex(2).upper_ascii()}").join(", ")
-  expect whole.size == 998
-  expect refusal(symbol + symbol)
-    .ends_with("{is_unknown} (it has {whole}{if count > 125 { ", ..." } else { "" }})")
 }
