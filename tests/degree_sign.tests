@@ -1,11 +1,6 @@
 // Refuses a superscript zero that may have been typed for a degree sign.
 
-import unitsym { parse }
-import ./ocean { ocean_table }
-
-fn outcome(text: Str) -> Text {
-  "{parse(ocean_table(), text)}" catch e { "{e}" }
-}
+import ./helpers { outcome }
 
 const is_a_zero = "⁰ is a zero and not a degree sign, and a symbol can't touch it"
 
