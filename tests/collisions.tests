@@ -1,7 +1,7 @@
 // Which symbols a table can read in more than one way.
 
 import unitsym { Prefix, Reading, Table, Unit }
-import ./helpers { sample_table }
+import ./helpers { sample_table, table_of }
 
 test "collisions are listed in order, with their outcomes" {
   expect sample_table().collisions().map(collision => "{collision}") == [
@@ -11,6 +11,20 @@ test "collisions are listed in order, with their outcomes" {
   ]
 
   expect Table.new([], []).collisions().is_empty()
+}
+
+test "a unit that could be another with a plain exponent is a collision" {
+  table = table_of(prefixed: ["m", "m2", "in−1", "CO2"], bare: ["min"], prefixes: ["m"])
+  expect table.collisions().map(collision => "{collision}") == [
+    "m2 is the whole unit: m2 or m^2",
+    "min−1 is refused: m+in−1 or min^−1",
+    "mm2 is refused: m+m2 or m+m^2",
+  ]
+}
+
+test "a symbol that's unknown, as kCO2 is here, is no collision" {
+  table = table_of(prefixed: ["m", "CO"], bare: ["CO2", "min", "in2"])
+  expect table.collisions().map(collision => collision.symbol) == ["CO2"]
 }
 
 // With so few spellings, most tables have collisions.

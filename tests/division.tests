@@ -31,6 +31,8 @@ test "a divisor with something after it is refused with both readings" {
     ("W/m^2°C", 2, "(W/m^2) °C", "W/(m^2°C)"),
     ("J/mol**2 K", 2, "(J/mol**2) K", "J/(mol**2 K)"),
     ("W/m^(2)K", 2, "(W/m^(2)) K", "W/(m^(2)K)"),
+    ("W/m2 K", 2, "(W/m2) K", "W/(m2 K)"),
+    ("g/m−02/s+1", 2, "(g/m−02)/s+1", "g/(m−02/s+1)"),
     ("m/s⁰ K", 2, "(m/s⁰) K", "m/(s⁰ K)"),
     ("m/1 K", 2, "(m/1) K", "m/(1 K)"),
     ("g m/s K J", 4, "(g m/s) K J", "g m/(s K J)"),
