@@ -1,9 +1,9 @@
-fn outcome(text: Str) -> Text {
+fn answer(text: Str) -> Text {
   number = parse_number(text) catch e { return e.name }
   "{number}"
 }
 
-test outcome {
+test answer {
   "60"              => "60"
   ".5"              => "1/2"
   "5."              => "5"
@@ -56,25 +56,25 @@ test "anything else is malformed" {
 }
 
 test "a power of ten has 64 bits" {
-  expect outcome("10e9223372036854775807/.1e9223372036854775807") == "100"
-  expect outcome("1e9223372036854775807/1e-9223372036854775808") == "too_large"
-  expect outcome("0e9223372036854775808") == "too_large"
+  expect answer("10e9223372036854775807/.1e9223372036854775807") == "100"
+  expect answer("1e9223372036854775807/1e-9223372036854775808") == "too_large"
+  expect answer("0e9223372036854775808") == "too_large"
 }
 
 test "a number is refused just when a side passes 65,536 bits in lowest terms" {
   limit = Nat.from_u64(1).shl(65_536)
   largest = limit.to_integer().sub_int(1)
-  expect outcome("-{largest}") == "-{largest}" and outcome("1/{largest}") == "1/{largest}"
-  expect outcome("{limit}") == "too_large" and outcome("1/{limit}") == "too_large"
-  expect outcome("{limit}/2") == "{limit.shr(1)}"
-  expect outcome("{Nat.from_u64(5).pow(65_535)}e-65535") == "1/{limit.shr(1)}"
+  expect answer("-{largest}") == "-{largest}" and answer("1/{largest}") == "1/{largest}"
+  expect answer("{limit}") == "too_large" and answer("1/{limit}") == "too_large"
+  expect answer("{limit}/2") == "{limit.shr(1)}"
+  expect answer("{Nat.from_u64(5).pow(65_535)}e-65535") == "1/{limit.shr(1)}"
 }
 
 test "a decimal has at most 65,536 digits, apart from the zeros at its ends" {
   padding = "0".repeat(100_000)
-  expect outcome("{padding}2.5{padding}e{padding}1") == "25"
-  expect outcome("{"2".repeat(65_536)}/{"1".repeat(65_536)}") == "2"
-  expect outcome("{"2".repeat(65_537)}/{"1".repeat(65_537)}") == "too_large"
+  expect answer("{padding}2.5{padding}e{padding}1") == "25"
+  expect answer("{"2".repeat(65_536)}/{"1".repeat(65_536)}") == "2"
+  expect answer("{"2".repeat(65_537)}/{"1".repeat(65_537)}") == "too_large"
 }
 
 test "a decimal's float is the one that its text is read as" (digits: u64, exponent: i8) {
@@ -122,7 +122,7 @@ fn Reader.decimal(edit self) -> Number? {
   Number.whole(whole * Int(10).pow(places) + part).times(Number.whole(10).power(exponent))
 }
 
-fn model_outcome(text: Str) -> Text {
+fn slow_answer(text: Str) -> Text {
   var reader = Reader { text }
   sign = reader.sign()
   top = reader.decimal() else return "malformed"
@@ -137,6 +137,6 @@ test "every text of up to six characters is read as the slow reader reads it" {
   var texts: List<Text> = [""]
   for _ in 0..6 {
     texts = texts.flat_map(text => "02.eE+-/".char_list().map(c => "{text}{c}"))
-    for text in texts { expect (text, outcome(text)) == (text, model_outcome(text)) }
+    for text in texts { expect (text, answer(text)) == (text, slow_answer(text)) }
   }
 }

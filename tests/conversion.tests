@@ -1,9 +1,7 @@
-// Converts between labels as an importer does.
+// Which labels convert, and with what scale. Offsets are in offsets.tests.
 
-import unitsym { Conversion, ConversionError, Converter, ParseError, Prefix, Table, Unit }
-import ./lab { define, lab_with }
-
-fn between(from: Str, to: Str) -> Conversion { lab_with([]).conversion(from, to) }
+import unitsym { ConversionError, ParseError }
+import ./lab { between, define, lab_table, lab_with }
 
 fn scale(from: Str, to: Str) -> Text {
   conversion = between(from, to)
@@ -25,51 +23,8 @@ test scale {
   "L/m³", "1"     => "1/1000"
 }
 
-test "an offset doesn't count unless its unit is alone, to the power 1" {
-  expect scale("J/(g °F)", "J/(kg K)") == "1800"
-  expect scale("°C/min", "K/h") == "60"
-  expect scale("°F²", "K²") == "25/81"
-  expect scale("1/°C", "1/K") == "1"
-  expect scale("°C %", "K") == "1/100"
-  expect scale("°C °F/degF", "K") == "1"
-}
-
-fn scale_and_offset(from: Str, to: Str) -> Text {
-  conversion = between(from, to)
-  "{conversion.scale} {conversion.offset}"
-}
-
-test scale_and_offset {
-  "°F", "°C"    => "5/9 -160/9"
-  "degF", "°C"  => "5/9 -160/9"
-  "°F", "K"     => "5/9 45967/180"
-  "m°C", "K"    => "1/1000 5463/20"
-  "°C m/m", "K" => "1 0"
-  "°C²/°C", "K" => "1 0"
-  "K", "m°C"    => "1000 -273150"
-  "°C", "K %"   => "100 27315"
-}
-
-test "a temperature is converted with its offset" {
-  to_celsius = between("°F", "°C")
-  expect ["98.6", "-40", "32"].map(cell => "{to_celsius.apply(cell)}") == ["37", "-40", "0"]
-  expect to_celsius.apply("32").to_float() == 0.0
-}
-
-test "a difference of temperatures uses the scale alone" {
-  to_celsius = between("°F", "°C")
-  expect "{to_celsius.without_offset().apply("9")} {to_celsius.apply("9")}" == "5 -115/9"
-}
-
-test "a definition's text has an offset just where a label would" {
-  (text, zero) = each(("k°C", "45463/20"), ("k°C m/m", "2000"))
-  converter = lab_with([define("x", "2", text, "1"), define("y", "1", "°C min/s")])
-  expect "{converter.conversion("x", "K").apply("0")}" == zero
-  expect "{converter.conversion("y", "K").apply("1")}" == "60"
-}
-
 test "definitions don't change how a label is read" {
-  expect unitsym.parse(lab.lab_table(), "J") != unitsym.parse(lab.lab_table(), "N·m")
+  expect unitsym.parse(lab_table(), "J") != unitsym.parse(lab_table(), "N·m")
 }
 
 test "a value is converted exactly, and rounded only once" {
@@ -117,7 +72,7 @@ test refusal {
 
 test "a label that can't be read has the error that parse gives it" {
   label = each("J/mol K", "", "yd", "m^9223372036854775808")
-  _ = unitsym.parse(lab.lab_table(), label) catch ParseError(error) {
+  _ = unitsym.parse(lab_table(), label) catch ParseError(error) {
     expect between(label, "J/K") fails :bad_from(e) and e == error
     expect between("J/K", label) fails :bad_to(e) and e == error
     return
@@ -138,17 +93,6 @@ test "a scale or an exponent that's too large is refused" {
 
   expect between(from, to) fails :too_large
   expect between(to, from) fails :too_large
-}
-
-test "an offset that's too large is refused, even if the scale is 1" {
-  table = Table.new(["K", "°C"].map(symbol => Unit { symbol, accepts: :any_prefix }), [
-    Prefix { symbol: "H", exponent: 999_999_999 },
-  ])
-
-  converter = Converter.new(table, [define("°C", "1", "K", "273.15")])
-  expect converter.conversion("H°C", "HK") fails :too_large
-  expect converter.conversion("HK", "H°C") fails :too_large
-  expect converter.conversion("H°C", "H°C").offset.is_zero()
 }
 
 test "what two labels share cancels, however large it is" {

@@ -4,7 +4,8 @@
 import big { Integer }
 import random { Rng }
 import unitsym { Converter, Definition, DefinitionError, Number, Table }
-import ./lab { define, table_of }
+import ./helpers { table_of }
+import ./lab { define }
 
 data Ratio { top: Integer, bottom: Integer }
 
@@ -120,7 +121,7 @@ fn random_model(edit rng: Rng, may_have_cycles: Bool) -> Model {
   }
 
   rng.shuffle(edit definitions)
-  Model { table: table_of(symbols), definitions }
+  Model { table: table_of(symbols, prefixes: ["M", "k", "d", "c", "m"]), definitions }
 }
 
 fn is_in_lowest_terms(number: Number) -> Bool {

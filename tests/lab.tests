@@ -1,8 +1,7 @@
 // A table and definitions that the tests of conversion share.
 
-import unitsym { Converter, Definition, Prefix, Table, Unit }
-
-pub const base_units: List<Text> = ["m", "g", "s", "mol", "K", "rad"]
+import unitsym { Conversion, Converter, Definition, Table }
+import ./helpers { table_of }
 
 pub fn define(unit: Str, number: Str, text: Str, offset: Str = "0") -> Definition {
   Definition { unit, number, text, offset }
@@ -10,6 +9,7 @@ pub fn define(unit: Str, number: Str, text: Str, offset: Str = "0") -> Definitio
 
 pub fn lab_definitions() -> List<Definition> {
   [
+    define("d", "24", "h"),
     define("h", "60", "min"),
     define("min", "60", "s"),
     define("L", "1", "dm³"),
@@ -28,22 +28,16 @@ pub fn lab_definitions() -> List<Definition> {
   ]
 }
 
-// Every unit accepts every prefix.
-pub fn table_of(symbols: [Text]) -> Table {
-  Table.new(symbols.map(symbol => Unit { symbol, accepts: :any_prefix }), [
-    Prefix { symbol: "M", exponent: 6 },
-    Prefix { symbol: "k", exponent: 3 },
-    Prefix { symbol: "d", exponent: -1 },
-    Prefix { symbol: "c", exponent: -2 },
-    Prefix { symbol: "m", exponent: -3 },
-  ])
-}
-
 // `x` and `y` are base units, unless a test defines them.
 pub fn lab_table() -> Table {
-  table_of(base_units + lab_definitions().map(definition => definition.unit) + ["x", "y"])
+  base_units: List<Text> = ["m", "g", "s", "mol", "K", "T", "rad", "x", "y"]
+  table_of(prefixed: base_units + lab_definitions().map(definition => definition.unit), prefixes: [
+    "M", "k", "d", "c", "m",
+  ])
 }
 
 pub fn lab_with(extra: [Definition]) -> Converter {
   Converter.new(lab_table(), lab_definitions() + extra)
 }
+
+pub fn between(from: Str, to: Str) -> Conversion { lab_with([]).conversion(from, to) }
