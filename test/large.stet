@@ -2,23 +2,13 @@
 // step whose time is quadratic in the text's length, would fail.
 
 import unitsym { ParseError, Prefix, Table, Unit }
+import ./timed { check }
 
 const repeats = 300_000
 const unit_count = 10_000
 
 // Each case takes under a second, and one with a step that's quadratic in `repeats` takes minutes.
 const time_limit = 30s
-
-data Wrong { case: Text }
-data TooSlow { case: Text }
-
-fn check(case: Str, is_right: fn() -> Bool fails ParseError, limit: Duration = time_limit) {
-  started = Clock.monotonic()
-  if not is_right() { fail Wrong { case } }
-  elapsed = Clock.monotonic() - started
-  Console.print("{case}: {elapsed}")
-  if elapsed > limit { fail TooSlow { case } }
-}
 
 // Half of the units are spelled like `k` on another, and so collide.
 fn large_table() -> Table {
@@ -35,9 +25,9 @@ fn large_table() -> Table {
 
 fn main() {
   table = large_table()
-  check("collisions", () => table.collisions().size == unit_count / 2)
+  check("collisions", time_limit, () => table.collisions().size == unit_count / 2)
 
-  check("many labels", () => {
+  check("many labels", time_limit, () => {
     var total = 0
     for _ in 0..repeats {
       total += unitsym.parse(table, "km·m/s²").units.exponent_of("m")
@@ -46,17 +36,17 @@ fn main() {
     total == 2 * repeats
   })
 
-  check("a long product", () => {
+  check("a long product", time_limit, () => {
     unitsym.parse(table, "km ".repeat(repeats)).factor.power_of_ten() == 3 * repeats
   })
 
-  check("every unit, deep in parentheses", () => {
+  check("every unit, deep in parentheses", time_limit, () => {
     all = List.filled_by(unit_count / 2, n => "u{n} ku{n}").reversed().join(" ")
     text = "{"(".repeat(repeats)}{all}{")⁻¹".repeat(repeats)}"
     unitsym.parse(table, text).units.list.size == unit_count
   })
 
-  check("many slashes", () => {
+  check("many slashes", time_limit, () => {
     _ = unitsym.parse(table, "m{"/s".repeat(repeats)}") catch e {
       :ambiguous_division(readings) = e.problem else return false
       return unitsym.parse(table, readings.narrow).units.exponent_of("s") == -repeats
@@ -66,17 +56,17 @@ fn main() {
     false
   })
 
-  check("many spelled exponents", () => {
+  check("many spelled exponents", time_limit, () => {
     text = "{"km**(-1)s^(2)m**3*".repeat(repeats)}s**({"0".repeat(repeats)}1)"
     "{unitsym.parse(table, text)}" == "10⁻⁹⁰⁰⁰⁰⁰ m⁶⁰⁰⁰⁰⁰·s⁶⁰⁰⁰⁰¹"
   })
 
-  check("many plain exponents", () => {
+  check("many plain exponents", time_limit, () => {
     text = "{"km-1 s2 u7+1 ".repeat(repeats)}s{"0".repeat(repeats)}1"
     "{unitsym.parse(table, text)}" == "10⁻⁹⁰⁰⁰⁰⁰ m⁻³⁰⁰⁰⁰⁰·s⁶⁰⁰⁰⁰¹·u7³⁰⁰⁰⁰⁰"
   })
 
-  check("many exponents that end in a zero, and a symbol that touches the last", () => {
+  check("many exponents that end in a zero, and a symbol that touches the last", time_limit, () => {
     start = "{"m²s¹⁰ ".repeat(repeats)}m⁰"
     _ = unitsym.parse(table, "{start}s") catch e {
       return e == ParseError { at: start.size, problem: :symbol_touches_zero }
@@ -85,7 +75,7 @@ fn main() {
     false
   })
 
-  check("a prefix on a listed unit of many digits", () => {
+  check("a prefix on a listed unit of many digits", time_limit, () => {
     unit = "m{"2".repeat(repeats)}"
     units: List<Unit> = [Unit { symbol: "m", accepts: :any_prefix }, Unit { symbol: unit }]
     listing = Table.new(units, [Prefix { symbol: "k", exponent: 3 }]) catch _ { return false }
@@ -96,14 +86,14 @@ fn main() {
     false
   })
 
-  check("a symbol of many numbers", () => {
+  check("a symbol of many numbers", time_limit, () => {
     symbol = "m{"-1".repeat(repeats)}"
     _ = unitsym.parse(table, symbol) catch e { return e.problem == :symbol(:unknown(symbol)) }
     false
   })
 
   // It takes a few milliseconds.
-  check("a plain exponent of a million nines", limit: 1s, is_right: () => {
+  check("a plain exponent of a million nines", 1s, () => {
     _ = unitsym.parse(table, "s{"9".repeat(1_000_000)}") catch e {
       return e.problem is :exponent_too_large
     }
@@ -111,14 +101,14 @@ fn main() {
     false
   })
 
-  check("the message for a symbol of a million different characters", () => {
+  check("the message for a symbol of a million different characters", time_limit, () => {
     var symbol = ""
     for c in '\u{10000}'..='\u{10ffff}' { symbol.push_char(c) }
     _ = unitsym.parse(table, symbol) catch e { return "{e}".ends_with("U+1006E, ...)") }
     false
   })
 
-  check("a long symbol and a long exponent", () => {
+  check("a long symbol and a long exponent", time_limit, () => {
     _ = unitsym.parse(table, "{"k".repeat(repeats)}m^{"0".repeat(repeats)}2") catch e {
       return e.problem is :symbol(:unknown(_))
     }

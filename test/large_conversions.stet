@@ -1,26 +1,9 @@
 // Converts with far more definitions, and far longer numbers, than an importer should meet.
 
-import unitsym {
-  ConversionError, Converter, Definition, DefinitionError, NumberError, Prefix, Table, TableError,
-  Unit,
-}
+import unitsym { Converter, Definition, DefinitionError, Prefix, Table, Unit }
+import ./timed { check }
 
 const unit_count = 10_000
-
-data Wrong { case: Text }
-data TooSlow { case: Text }
-
-fn check(
-  case: Str,
-  time_limit: Duration,
-  is_right: fn() -> Bool fails TableError | DefinitionError | ConversionError | NumberError,
-) {
-  started = Clock.monotonic()
-  if not is_right() { fail Wrong { case } }
-  elapsed = Clock.monotonic() - started
-  Console.print("{case}: {elapsed}")
-  if elapsed > time_limit { fail TooSlow { case } }
-}
 
 // The table has `m`, and the units `u0`, `u1` and so on.
 fn converter_of(definitions: [Definition]) -> Converter {
