@@ -10,35 +10,44 @@ fn scale(from: Str, to: Str) -> Text {
 }
 
 test scale {
-  "mL/min", "L/h" => "3/50"
-  "mL", "ml"      => "1"
-  "kW h", "MJ"    => "18/5"
-  "ft²", "m²"     => "145161/1562500"
-  "g/kg", "%"     => "1/10"
-  "J", "N·m"      => "1"
-  "MeV", "J"      => "801088317/5000000000000000000000"
-  "°", "rad"      => "17453292519943295769/1000000000000000000000"
-  "mg/kg", "mL/L" => "1/1000"
-  "kh⁻²", "1/s²"  => "1/12960000000000"
-  "L/m³", "1"     => "1/1000"
+  "mL/min", "L/h"    => "3/50"
+  "mL", "ml"         => "1"
+  "kW h", "MJ"       => "18/5"
+  "ft²", "m²"        => "145161/1562500"
+  "g/kg", "%"        => "1/10"
+  "J", "N·m"         => "1"
+  "MeV", "J"         => "801088317/5000000000000000000000"
+  "°", "rad"         => "17453292519943295769/1000000000000000000000"
+  "mg/kg", "mL/L"    => "1/1000"
+  "kh⁻²", "1/s²"     => "1/12960000000000"
+  "L/m³", "1"        => "1/1000"
+  "L/l", "1"         => "1"
+  "KiB", "kbit"      => "1024/125"
+  "Kibit/ms", "kB/s" => "128"
 }
 
 test "definitions don't change how a label is read" {
   expect unitsym.parse(lab_table(), "J") != unitsym.parse(lab_table(), "N·m")
+  expect "{unitsym.parse(lab_table(), "L/l")}" == "L·l⁻¹"
 }
 
 test "a value is converted exactly, and rounded only once" {
   expect "{between("mL/min", "L/h").apply("250")}" == "15"
+  expect "{between("KiB", "kbit").apply("125")}" == "1024"
 
   to_feet = between("m", "ft")
   expect "{to_feet.apply("0.3048")} {to_feet.apply("1")}" == "1 1250/381"
   expect to_feet.apply("1").to_float() == 3.2808398950131235
 }
 
+test "a cell with a slash is a fraction" { expect "{between("m", "m").apply("120/80")}" == "3/2" }
+
 test "a cell that's refused doesn't affect the next" {
   flow = between("mL/min", "L/h")
   for cell in ["12 ", "1,5", "n/a"] { expect flow.apply(cell) fails :malformed }
-  expect flow.apply("1e999999999") fails :too_large
+  expect flow.apply("1e999999999") fails error
+    and error is :too_large
+    and "{error}" == "the number is too large to hold exactly"
   expect "{flow.apply("-250")}" == "-15"
 }
 
@@ -65,9 +74,10 @@ fn refusal(from: Str, to: Str) -> Text {
 }
 
 test refusal {
-  "mg/dL", "mmol/L" => `the labels have different base units, "g·m⁻³" and "m⁻³·mol"`
-  "J/K", "J/mol K"  => `the label to convert to is refused at byte 2: this could mean "(J/mol) K" or "J/(mol K)"`
-  "m/", "("         => "the label to convert from is refused at byte 2: expected a unit"
+  "mg/dL", "mmol/L"             => `the labels have different base units, "g·m⁻³" and "m⁻³·mol"`
+  "J/K", "J/mol K"              => `the label to convert to is refused at byte 2: this could mean "(J/mol) K" or "J/(mol K)"`
+  "m/", "("                     => "the label to convert from is refused at byte 2: expected a unit"
+  "km^999999999", "m^999999999" => "the conversion needs a number or an exponent that's too large to hold exactly"
 }
 
 test "a label that can't be read has the error that parse gives it" {

@@ -113,5 +113,7 @@ test "a refusal's message names the unit and the reason" {
     == "the unit h has a bad number: the number divides by zero"
   expect refusal([define("h", "1", "s/")])
     == "the unit h has a text that's refused at byte 2: expected a unit"
+  expect refusal([define("°C", "1", "K", "273,15")])
+    == `the unit "°C" has a bad offset: expected a number, such as 60, -2.54, 1.6e-19 or 5/9`
   expect refusal([define("h", "1", "h")]) == "the unit h rests on itself"
 }

@@ -26,6 +26,7 @@ test "a divisor with something after it is refused with both readings" {
     ("J/mol K", 2, "(J/mol) K", "J/(mol K)"),
     ("J / mol·K ", 4, "(J / mol)·K ", "J / (mol·K) "),
     ("mg/kg/h", 3, "(mg/kg)/h", "mg/(kg/h)"),
+    ("mg/kg/d", 3, "(mg/kg)/d", "mg/(kg/d)"),
     ("W/m²K", 2, "(W/m²) K", "W/(m²K)"),
     ("W/m²Ω", 2, "(W/m²) Ω", "W/(m²Ω)"),
     ("W/m^2°C", 2, "(W/m^2) °C", "W/(m^2°C)"),

@@ -4,18 +4,21 @@ import unitsym { ParseError }
 import ./helpers { outcome, parsed, terms_of }
 
 test outcome {
-  "m^9223372036854775807"    => "m⁹²²³³⁷²⁰³⁶⁸⁵⁴⁷⁷⁵⁸⁰⁷"
-  "m^-9223372036854775808"   => "m⁻⁹²²³³⁷²⁰³⁶⁸⁵⁴⁷⁷⁵⁸⁰⁸"
-  "m^9223372036854775808"    => "at byte 2: an exponent doesn't fit in 64 bits"
-  "m**-9223372036854775808"  => "m⁻⁹²²³³⁷²⁰³⁶⁸⁵⁴⁷⁷⁵⁸⁰⁸"
-  "m**9223372036854775808"   => "at byte 3: an exponent doesn't fit in 64 bits"
-  "m^(-9223372036854775808)" => "m⁻⁹²²³³⁷²⁰³⁶⁸⁵⁴⁷⁷⁵⁸⁰⁸"
-  "m^(-9223372036854775809)" => "at byte 3: an exponent doesn't fit in 64 bits"
-  "m^(9223372036854775808"   => "at byte 3: an exponent doesn't fit in 64 bits"
-  "s-9223372036854775808"    => "s⁻⁹²²³³⁷²⁰³⁶⁸⁵⁴⁷⁷⁵⁸⁰⁸"
-  "s9223372036854775808"     => "at byte 1: an exponent doesn't fit in 64 bits"
-  "x·ks−9223372036854775809" => "at byte 5: an exponent doesn't fit in 64 bits"
-  "s9223372036854775808 (m"  => "at byte 21: this parenthesis has no partner"
+  "m^9223372036854775807"        => "m⁹²²³³⁷²⁰³⁶⁸⁵⁴⁷⁷⁵⁸⁰⁷"
+  "m^-9223372036854775808"       => "m⁻⁹²²³³⁷²⁰³⁶⁸⁵⁴⁷⁷⁵⁸⁰⁸"
+  "m^9223372036854775808"        => "at byte 2: an exponent doesn't fit in 64 bits"
+  "m**-9223372036854775808"      => "m⁻⁹²²³³⁷²⁰³⁶⁸⁵⁴⁷⁷⁵⁸⁰⁸"
+  "m**9223372036854775808"       => "at byte 3: an exponent doesn't fit in 64 bits"
+  "m^(-9223372036854775808)"     => "m⁻⁹²²³³⁷²⁰³⁶⁸⁵⁴⁷⁷⁵⁸⁰⁸"
+  "m^(-9223372036854775809)"     => "at byte 3: an exponent doesn't fit in 64 bits"
+  "m^(9223372036854775808"       => "at byte 3: an exponent doesn't fit in 64 bits"
+  "s-9223372036854775808"        => "s⁻⁹²²³³⁷²⁰³⁶⁸⁵⁴⁷⁷⁵⁸⁰⁸"
+  "s9223372036854775808"         => "at byte 1: an exponent doesn't fit in 64 bits"
+  "x·ks−9223372036854775809"     => "at byte 5: an exponent doesn't fit in 64 bits"
+  "s9223372036854775808 (m"      => "at byte 21: this parenthesis has no partner"
+  "m^9223372036854775807 m/m"    => "at byte 22: an exponent doesn't fit in 64 bits"
+  "m^9223372036854775807 m⁻¹ m"  => "m⁹²²³³⁷²⁰³⁶⁸⁵⁴⁷⁷⁵⁸⁰⁷"
+  "((m⁰)^4294967296)^4294967296" => "at byte 1: an exponent doesn't fit in 64 bits"
 }
 
 test "a huge exponent is exact, until it doesn't fit" {

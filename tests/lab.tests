@@ -22,18 +22,19 @@ pub fn lab_definitions() -> List<Definition> {
     define("eV", "1.602176634e-19", "J"),
     define("%", "0.01", "1"),
     define("°", "0.017453292519943295769", "rad"),
+    define("B", "8", "bit"),
     define("°C", "1", "K", "273.15"),
     define("°F", "5/9", "°C", "-32"),
+    define("degC", "1", "(1/°C)^-1"),
     define("degF", "1", "°F"),
   ]
 }
 
 // `x` and `y` are base units, unless a test defines them.
 pub fn lab_table() -> Table {
-  base_units: List<Text> = ["m", "g", "s", "mol", "K", "T", "rad", "x", "y"]
-  table_of(prefixed: base_units + lab_definitions().map(definition => definition.unit), prefixes: [
-    "M", "k", "d", "c", "m",
-  ])
+  base_units: List<Text> = ["m", "g", "s", "mol", "K", "T", "rad", "bit", "x", "y"]
+  units = base_units + lab_definitions().map(definition => definition.unit)
+  table_of(units, prefixes: ["M", "k", "d", "c", "m", "Ki"])
 }
 
 pub fn lab_with(extra: [Definition]) -> Converter {

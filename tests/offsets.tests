@@ -14,6 +14,10 @@ test scale_and_offset {
   "°F", "K"               => "5/9 45967/180"
   "m°C", "K"              => "1/1000 5463/20"
   "K", "m°C"              => "1000 -273150"
+  "m°C", "k°F"            => "9/5000000 4/125"
+  "degC", "K"             => "1 5463/20"
+  "°C", "°C m/m"          => "1 5463/20"
+  "°C m/m", "°C"          => "1 -5463/20"
   "°C", "K %"             => "100 27315"
   "°F²", "K²"             => "25/81 0"
   "1/°C", "1/K"           => "1 0"
@@ -33,6 +37,7 @@ test converted {
   "240", "°C h/d", "K"              => "10"
   "1000", "m°C", "K"                => "5483/20"
   "212", "degF", "°C"               => "100"
+  "100000", "m°C", "k°F"            => "53/250"
 }
 
 test "a temperature is converted with its offset" {

@@ -12,6 +12,8 @@ test outcome {
   "W/(m2 K)"   => "K⁻¹·W·m⁻²"
   "km2"        => "10⁶ m²"
   "cm-3"       => "10⁶ m⁻³"
+  "N2"         => "N²"
+  "ms-1"       => "10³ s⁻¹"
   "m12"        => "m¹²"
   "m+2"        => "m²"
   "m1"         => "m"
