@@ -1,6 +1,6 @@
 // Why unit text is refused.
 
-import ./symbols { SymbolError }
+import ./reading { SymbolError }
 
 // `at` counts bytes from the start of the text.
 pub data ParseError { at: Size, problem: Problem }

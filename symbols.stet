@@ -4,6 +4,7 @@ import ./factor { PrefixBase, Factor }
 import ./grammar { is_symbol, stem_of }
 import ./notation { before_number, is_symbol_char }
 import ./primes { multiplicity }
+import ./reading { Reading, SymbolError, describe_readings }
 
 // A prefix stands for `base` to the power `exponent`.
 pub data Prefix { symbol: Text, exponent: i32, base: PrefixBase = 10 }
@@ -12,26 +13,6 @@ pub data Prefix { symbol: Text, exponent: i32, base: PrefixBase = 10 }
 pub type Accepts = no_prefix | any_prefix | only(List<Text>)
 
 pub data Unit { symbol: Text, accepts: Accepts = :no_prefix }
-
-// One way to read a symbol. A whole unit has no prefix. In a collision or a refusal, it may stop
-// short of a plain exponent, as `k` on `m` does among the readings of `km2`.
-pub data Reading { prefix: Text?, unit: Text }
-
-pub Reading is Shown {
-  fn text(self) -> Text {
-    if @prefix is some(prefix) { "{prefix}+{@unit}" } else { @unit }
-  }
-}
-
-// What a reading leaves of the symbol is shown as its exponent, as in `k+m2 or k+m^2`.
-fn listed(symbol: Str, readings: [Reading]) -> Text {
-  readings
-    .map(each => {
-      rest = symbol.strip_prefix((each.prefix else "") + each.unit)
-      if rest is some(number) and not number.is_empty() { "{each}^{number}" } else { "{each}" }
-    })
-    .join(" or ")
-}
 
 pub type TableError =
   | unwritable_symbol(Text)  // It's empty, or unit text would read it as something else.
@@ -48,43 +29,6 @@ TableError is Shown {
       :unknown_prefix(unit, prefix) => "the unit {unit} accepts {prefix}, which isn't a prefix"
     }
   }
-}
-
-pub type SymbolError =
-  | unknown(Text)
-  | ambiguous(Text, List<Reading>)  // It isn't a whole unit, and it can be read in all these ways.
-
-SymbolError is Shown {
-  fn text(self) -> LogLine {
-    match self {
-      :unknown(symbol) => {
-        refusal: LogLine = "the symbol {symbol} is neither a unit nor a prefix that a unit accepts"
-        if code_points(symbol) is some(points) { "{refusal} (it has {points})" } else { refusal }
-      }
-      :ambiguous(symbol, readings) => "the symbol {symbol} could be {listed(symbol, readings)}"
-    }
-  }
-}
-
-// It's where a LogLine cuts off a long symbol.
-const max_list_bytes = 1000
-
-// Lists a symbol's characters outside ASCII, which may be invisible or look like others, or returns
-// none if it has none. It's a LogLine because a message would put a Text in quotes.
-fn code_points(symbol: Str) -> LogLine? {
-  var points: LogLine? = none
-  for c in Set.of(symbol.char_list().filter(each => each > '\u{7f}')) {
-    point: LogLine = "U+{Int(c).hex(4).upper_ascii()}"
-    if points is some(earlier) {
-      longer: LogLine = "{earlier}, {point}"
-      if Str(longer).size > max_list_bytes { return "{earlier}, ..." }
-      points = longer
-    } else {
-      points = point
-    }
-  }
-
-  points
 }
 
 pub type Table { units: Map<Text, Accepts>, prefixes: Map<Text, Factor> }
@@ -258,7 +202,7 @@ pub fn Collision.winner(self) -> Reading? { @readings.first_where(each => each.u
 pub Collision is Shown {
   fn text(self) -> Text {
     outcome = if @winner() is none { "is refused" } else { "is the whole unit" }
-    "{@symbol} {outcome}: {listed(@symbol, @readings)}"
+    "{@symbol} {outcome}: {describe_readings(@symbol, @readings)}"
   }
 }
 

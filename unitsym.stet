@@ -15,6 +15,7 @@ import ./numeral
 import ./plain { parts_under }
 import ./powers
 import ./problem
+import ./reading
 import ./symbols
 import ./syntax
 
@@ -23,7 +24,7 @@ pub type Unit = symbols.Unit
 pub type Accepts = symbols.Accepts
 pub type Prefix = symbols.Prefix
 pub type PrefixBase = factor.PrefixBase
-pub type Reading = symbols.Reading
+pub type Reading = reading.Reading
 pub type Collision = symbols.Collision
 pub type Powers<Base> = powers.Powers<Base>
 pub type Power<Base> = powers.Power<Base>
@@ -35,7 +36,7 @@ pub type Converter = converter.Converter
 pub type Conversion = converter.Conversion
 
 pub type TableError = symbols.TableError
-pub type SymbolError = symbols.SymbolError
+pub type SymbolError = reading.SymbolError
 pub type ParseError = problem.ParseError
 pub type Problem = problem.Problem
 pub type DivisionReadings = problem.DivisionReadings
