@@ -10,7 +10,7 @@ import ./numeral { NumberError, parse_number }
 import ./powers { Overflow, Powers }
 import ./problem { ParseError }
 import ./ratio { Ratio, equals_is_transitive, plus_keeps_equals, same_quotient, times_keeps_equals }
-import ./symbols { Table }
+import ./tables { Table }
 import ./unitsym { parse }
 
 pub type ConversionError =

@@ -10,7 +10,7 @@ import ./numeral { NumberError, parse_number }
 import ./powers { Overflow, Power, Powers }
 import ./problem { ParseError }
 import ./ratio { Ratio, quotient_grows, same_quotient }
-import ./symbols { Table }
+import ./tables { Table }
 
 // x of `unit` is (x + `offset`) × `number` of `text`. So a `min` is 60 `s`, and a `°C` is 1 `K`
 // with the offset 273.15.

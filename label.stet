@@ -1,7 +1,7 @@
 // Reads a label, or a definition's text, for conversion.
 
 import ./problem { ParseError }
-import ./symbols { Table }
+import ./tables { Table }
 import ./unitsym { Product, parse, product_of, terms }
 
 // Only the offset of `lone_unit` counts. The product can't say whether there is one, since that of

@@ -6,7 +6,7 @@ part proofs/plain
 import ./grammar { Part, after_char, digits_at, digits_start, fits, number_at, parts_of, stem_of }
 import ./problem { ParseError }
 import ./scanner { plain_number }
-import ./symbols { Table }
+import ./tables { Table }
 import ./syntax {
   Operand, are_between_chars, are_parts, groups_come_first, groups_have_no_symbol, is_part,
 }

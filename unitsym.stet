@@ -16,16 +16,16 @@ import ./plain { parts_under }
 import ./powers
 import ./problem
 import ./reading
-import ./symbols
 import ./syntax
+import ./tables
 
-pub type Table = symbols.Table
-pub type Unit = symbols.Unit
-pub type Accepts = symbols.Accepts
-pub type Prefix = symbols.Prefix
+pub type Table = tables.Table
+pub type Unit = tables.Unit
+pub type Accepts = tables.Accepts
+pub type Prefix = tables.Prefix
 pub type PrefixBase = factor.PrefixBase
 pub type Reading = reading.Reading
-pub type Collision = symbols.Collision
+pub type Collision = tables.Collision
 pub type Powers<Base> = powers.Powers<Base>
 pub type Power<Base> = powers.Power<Base>
 pub type Factor = factor.Factor
@@ -35,7 +35,7 @@ pub type Definition = definitions.Definition
 pub type Converter = converter.Converter
 pub type Conversion = converter.Conversion
 
-pub type TableError = symbols.TableError
+pub type TableError = tables.TableError
 pub type SymbolError = reading.SymbolError
 pub type ParseError = problem.ParseError
 pub type Problem = problem.Problem
