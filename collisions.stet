@@ -34,7 +34,7 @@ pub fn Table.collisions(self) -> List<Collision> {
       }
     }
 
-    readings = @readings(symbol) + @powers(symbol)
+    readings = @readings(symbol) + @stem_readings(symbol)
     if readings.size > 1 { collisions.push(Collision { symbol, readings }) }
   }
 

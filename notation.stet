@@ -1,6 +1,6 @@
 // The characters that mean something in unit text.
 
-import ./grammar { kind_of, stem_of }
+import ./grammar { kind_of }
 
 const superscript_digits: [Char; 10] = ['⁰', '¹', '²', '³', '⁴', '⁵', '⁶', '⁷', '⁸', '⁹']
 
@@ -16,30 +16,6 @@ internal fn is_symbol_char(c: Char) -> Bool {
   claim result == (kind_of(c) is :symbol)
 
   not (c.is_space() or is_times_sign(c) or is_superscript(c) or c is '/' | '(' | ')' | '^')
-}
-
-const plain_digits = ascii_set("0123456789")
-
-// Returns what comes before the whole number that a symbol ends in, such as the `s` of `s-1`. It's
-// none if the symbol doesn't end in a number, or is nothing but one.
-internal fn before_number(symbol: Str) -> Str? {
-  claim result == stem_of(symbol)
-
-  signed = symbol.trim_end_chars(plain_digits)
-  if signed.size == symbol.size { return none }
-  stem = signed.strip_suffix("-") else signed.strip_suffix("−") else signed.trim_suffix("+")
-  if stem.is_empty() { none } else { stem }
-}
-
-test before_number {
-  "m12"   => "m"
-  "Ω−1"   => "Ω"
-  "CO2+2" => "CO2"
-  "m+-2"  => "m+"
-  "m-+2"  => "m-"
-  "m2s"   => none
-  "m-"    => none
-  "-10"   => none
 }
 
 // Writes an exponent as it follows a symbol, so 1 is written as nothing.

@@ -12,9 +12,9 @@ import ./grammar {
   parts_from, parts_of, power_sign_end, product_end, stem_of, symbol_at,
 }
 import ./numeral { parse_number }
-import ./plain { parts_under }
 import ./powers { Powers }
 import ./primes { is_prime, multiplicity }
+import ./tables { parts_under }
 import ./unitsym { Converter, Number, Prefix, Product, Reading, Table, Unit, parse, terms }
 
 // The first six are worded without grammar.stet, so a mistake there would show here.

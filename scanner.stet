@@ -92,18 +92,6 @@ internal fn Scanner.eat_exponent(edit self) -> Int? fails ParseError {
   none
 }
 
-// Reads the number of a plain exponent, such as the `-1` of `s-1`.
-internal fn plain_number(written: Str) -> Int fails ParseError {
-  spec number = number_at(written, 0, false)
-
-  claim succeeds == (number is some(found) and fits(found.value))
-  claim if succeeds and number is some(found) { result == found.value }
-  claim if fails error { number is none or error.problem is :exponent_too_large }
-
-  var input = Scanner.new(written)
-  input.signed_number(is_raised: false)
-}
-
 // A number that's too large is reported as soon as it's met, even if its parenthesis never closes.
 internal spec fn is_exponent_fault(text: [u8], at: Int, problem: Problem) -> Bool {
   if is_huge_at(text, at) { return problem is :exponent_too_large }
@@ -134,7 +122,7 @@ fn Scanner.enclosed_number(edit self) -> Int fails ParseError {
   value
 }
 
-fn Scanner.signed_number(edit self, is_raised: Bool) -> Int fails ParseError {
+internal fn Scanner.signed_number(edit self, is_raised: Bool) -> Int fails ParseError {
   spec written = number_at(old @text, (old self).position(), is_raised)
 
   claim succeeds == (written is some(number) and fits(number.value))

@@ -26,30 +26,9 @@ pub fn Table.resolve(self, symbol: Str) -> Reading fails SymbolError {
 
   splits = @splits(symbol)
   if splits.is_empty() { fail :unknown(symbol) }
-  powers = @powers(symbol)
-  if splits.size + powers.size > 1 { fail :ambiguous(symbol, splits + powers) }
+  rivals = @stem_readings(symbol)
+  if splits.size + rivals.size > 1 { fail :ambiguous(symbol, splits + rivals) }
   splits[0]
-}
-
-// Returns what comes before a symbol's plain exponent, such as the `km` of `km2`, or none if it has
-// no such exponent. The table comes first, so the 2 of a listed `CO2` isn't one, even after a
-// prefix that only `CO` accepts.
-internal fn Table.before_exponent(self, symbol: Str) -> Str? {
-  from symbol
-  claim result == @plain_base(symbol)
-
-  stem = try before_number(symbol)
-  if not @readings(symbol).is_empty() { return none }
-  number = symbol.last_bytes(symbol.size - stem.size)
-  if @readings(stem).any(each => not @has_unit(each.unit + number)) { stem } else { none }
-}
-
-// Returns every way to read a symbol as a shorter one with a plain exponent.
-fn Table.powers(self, symbol: Str) -> List<Reading> {
-  claim every reading: Reading { result.has(reading) == @is_power(symbol, reading) }
-  claim if result.size > 1 { result[0] != result[1] }
-
-  if before_number(symbol) is some(stem) { @readings(stem) } else { [] }
 }
 
 // Returns every way to read a symbol without an exponent. A whole unit comes first.
@@ -103,31 +82,8 @@ pub spec fn Table.knows(self, symbol: [u8]) -> Bool {
   any reading: Reading { @is_reading(symbol, reading) }
 }
 
-// Whether the reading spells all of the symbol but a number at its end.
-pub spec fn Table.is_power(self, symbol: [u8], reading: Reading) -> Bool {
-  stem_of(symbol) is some(stem) and @is_reading(stem, reading)
-}
-
 pub spec fn Table.could_be(self, symbol: [u8], reading: Reading) -> Bool {
-  @is_reading(symbol, reading) or @is_power(symbol, reading)
-}
-
-pub spec fn Table.lists(self, spelling: [u8]) -> Bool {
-  any unit: Text { @has_unit(unit) and unit == spelling }
-}
-
-// Whether the stem has a reading whose unit doesn't spell a listed one with the number after it.
-pub spec fn Table.takes_exponent(self, stem: [u8], number: [u8]) -> Bool {
-  any reading: Reading {
-    @is_reading(stem, reading) and not @lists(reading.unit + number)
-  }
-}
-
-// A number is a plain exponent if the stem can take it, and the table doesn't know the symbol with
-// it.
-pub spec fn Table.plain_base(self, symbol: [u8]) -> List<u8>? {
-  stem = try stem_of(symbol)
-  if @takes_exponent(stem, symbol[stem.size..]) and not @knows(symbol) { stem } else { none }
+  @is_reading(symbol, reading) or @is_stem_reading(symbol, reading)
 }
 
 // Whether the reading is the whole unit, or else the only one.

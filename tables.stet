@@ -1,13 +1,18 @@
 // The caller's units and prefixes, and the check that they make a table. Its parts read symbols
 // against it.
 
-part symbols, collisions
+part symbols, plain, collisions, former_names, proofs/plain
 
 import ./factor { PrefixBase, Factor }
-import ./grammar { is_symbol, stem_of }
-import ./notation { before_number, is_symbol_char }
+import ./grammar { Part, digits_at, digits_start, fits, is_symbol, number_at, parts_of, stem_of }
+import ./notation { is_symbol_char }
 import ./primes { multiplicity }
+import ./problem { ParseError }
 import ./reading { Reading, SymbolError, describe_readings }
+import ./scanner { Scanner }
+import ./syntax {
+  Operand, are_between_chars, are_parts, groups_come_first, groups_have_no_symbol, is_part,
+}
 
 // A prefix stands for `base` to the power `exponent`.
 pub data Prefix { symbol: Text, exponent: i32, base: PrefixBase = 10 }

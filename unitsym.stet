@@ -12,12 +12,11 @@ import ./factor
 import ./grammar { Part, exponents_fit, fits, has_huge_number, has_unclear_slash, is_well_formed }
 import ./number
 import ./numeral
-import ./plain { parts_under }
 import ./powers
 import ./problem
 import ./reading
 import ./syntax
-import ./tables
+import ./tables { parts_under, read_plain_exponents }
 
 pub type Table = tables.Table
 pub type Unit = tables.Unit
@@ -163,7 +162,7 @@ pub fn terms(table: Table, text: Str) -> List<Term> fails ParseError {
   claim never panics
   claim terminates
 
-  operands = plain.split_exponents(table, syntax.read_operands(text), proof_only(text.bytes))
+  operands = read_plain_exponents(table, syntax.read_operands(text), proof_only(text.bytes))
   exponents = syntax.full_exponents(operands, proof_only(parts_under(table, text)))
 
   var found = List<Term>()

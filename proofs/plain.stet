@@ -1,6 +1,6 @@
-// Why `split_exponents` gives the parts that `parts_under` does.
+// Why `read_plain_exponents` gives the parts that `parts_under` does.
 
-part of plain
+part of tables
 
 proof fn digits_reach_end(text: [u8], at: Int, so_far: Int) {
   require 0 <= at <= text.size, every i in at..text.size { '0' <= text[i] <= '9' }
@@ -26,10 +26,10 @@ proof fn number_follows_stem(symbol: [u8]) {
 }
 
 // Whether `after` is `before` with its plain exponent, if it has one, moved out of its symbol.
-spec fn is_split(table: Table, before: Operand, after: Operand) -> Bool {
+spec fn has_exponent_read(table: Table, before: Operand, after: Operand) -> Bool {
   if before.exponent is none
       and before.symbol is some(symbol)
-      and table.plain_base(symbol) is some(stem) {
+      and table.plain_stem_of(symbol) is some(stem) {
     number_at(symbol.bytes[stem.size..], 0, false) is some(number)
       and after == Operand { ..before, symbol: after.symbol, exponent: after.exponent }
       and after.symbol == stem
@@ -40,10 +40,10 @@ spec fn is_split(table: Table, before: Operand, after: Operand) -> Bool {
 }
 
 // Whether the operand has a plain exponent that begins at `at`, and doesn't fit in 64 bits.
-spec fn is_huge(table: Table, operand: Operand, at: Int) -> Bool {
+spec fn has_huge_exponent(table: Table, operand: Operand, at: Int) -> Bool {
   operand.exponent is none
     and operand.symbol is some(symbol)
-    and table.plain_base(symbol) is some(stem)
+    and table.plain_stem_of(symbol) is some(stem)
     and number_at(symbol.bytes[stem.size..], 0, false) is some(number)
     and not fits(number.value)
     and at == operand.start + stem.size
@@ -53,7 +53,7 @@ proof fn huge_is_in_part(table: Table, text: [u8], index: Size, operand: Operand
   require is_part(parts_of(text), index, operand)
   claim if operand.symbol is some(symbol) { operand.start + symbol.size <= text.size }
   claim every at: Int {
-    if is_huge(table, operand, at) {
+    if has_huge_exponent(table, operand, at) {
       text.is_boundary(at) and not fits(parts_under(table, text)[index].written)
     }
   }
@@ -62,8 +62,8 @@ proof fn huge_is_in_part(table: Table, text: [u8], index: Size, operand: Operand
   if operand.symbol is some(symbol) { number_follows_stem(symbol) }
 }
 
-proof fn split_is_part(table: Table, parts: [Part], index: Size, before: Operand, after: Operand) {
-  require is_part(parts, index, before), is_split(table, before, after)
+proof fn read_is_part(table: Table, parts: [Part], index: Size, before: Operand, after: Operand) {
+  require is_part(parts, index, before), has_exponent_read(table, before, after)
   require if before.group is some(open) { open < parts.size and parts[open].symbol is none }
   claim is_part(parts.map(part => with_plain_exponent(table, part)), index, after)
 }
