@@ -3,9 +3,9 @@
 part proofs/converter
 
 import ./definitions { Definition, DefinitionError, Definitions }
-import ./factor { Factor, TooLarge, factors_divide }
+import ./factor { Factor, factors_divide }
 import ./label { is_one_symbol, read_label }
-import ./number { Number }
+import ./number { Number, TooLarge }
 import ./numeral { NumberError, parse_number }
 import ./powers { Overflow, Powers }
 import ./problem { ParseError }
@@ -112,7 +112,7 @@ fn prefix_ratio(top: Factor, bottom: Factor) -> Number fails Overflow | TooLarge
 
   var quotient = copy top
   quotient.multiply(bottom, -1)
-  ratio = Number.of_factor(quotient)
+  ratio = quotient.to_number()
   proof factors_divide(quotient, top, bottom)
   proof same_quotient(ratio.value(), quotient.value(), top.value(), bottom.value())
   ratio
@@ -126,7 +126,7 @@ fn in_prefixed_units(number: Number, prefixes: Factor) -> Number fails TooLarge 
   // For 0, the prefixes needn't be small enough to multiply out.
   if number.is_zero() { return number }
 
-  divisor = Number.of_factor(prefixes)
+  divisor = prefixes.to_number()
   quotient = number.over(divisor).bounded()
   proof division_is_undone(quotient.value(), number.value(), divisor.value(), prefixes.value())
   quotient

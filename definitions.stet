@@ -3,9 +3,8 @@
 part proofs/definitions
 
 import graph { Graph }
-import ./factor { TooLarge }
 import ./label { Label, read_label }
-import ./number { Number }
+import ./number { Number, TooLarge }
 import ./numeral { NumberError, parse_number }
 import ./powers { Overflow, Power, Powers }
 import ./problem { ParseError }
@@ -112,7 +111,7 @@ fn read_definition(table: Table, definition: Definition) -> Defined fails Defini
   if not number.is_positive() { fail :not_positive }
   Label { product, lone_unit } = read_label(table, definition.text) catch e { fail :bad_text(e) }
   offset = parse_number(definition.offset) catch e { fail :bad_offset(e) }
-  size = number.times(Number.of_factor(product.factor)).bounded() catch _ { fail :too_large }
+  size = number.times(product.factor.to_number()).bounded() catch _ { fail :too_large }
   Defined { unit: definition.unit, size, units: product.units, lone_unit, offset }
 }
 

@@ -5,6 +5,7 @@ part proofs/factor
 import big
 import ./grammar { fits }
 import ./notation { superscript }
+import ./number { Fraction, Number, TooLarge, default_max_bits }
 import ./powers { Overflow, Power, Powers }
 import ./primes { is_prime, multiplicity, prime_factors }
 import ./ratio { Ratio, quotient_grows }
@@ -15,19 +16,6 @@ pub type Factor { pub readonly primes: Powers<u32> }
   claim every power in @primes.list { is_prime(power.base) }
 
 pub type PrefixBase = u32 where it >= 2
-
-// A factor in lowest terms.
-pub data Fraction { numerator: big.Nat, denominator: big.Nat }
-
-// A factor's numerator or denominator is too long to write out.
-pub data TooLarge { max_bits: Size }
-
-TooLarge is Shown {
-  fn text(self) -> Text { "the factor needs more than max_bits, which is {@max_bits}" }
-}
-
-// A few characters, such as `km⁹⁹⁹⁹⁹⁹⁹⁹⁹⁹`, can stand for a number that would fill the memory.
-internal const default_max_bits = 65_536
 
 pub fn Factor.one() -> Factor {
   claim every prime: u32 { result.exponent_of(prime) == 0 }
@@ -138,6 +126,15 @@ pub fn Factor.fraction(self, max_bits: Size = default_max_bits) -> Fraction fail
   Fraction { numerator, denominator }
 }
 
+internal fn Factor.to_number(self) -> Number fails TooLarge {
+  claim if succeeds {
+    result.value().is_positive() and result.value().equals(@value())
+  }
+
+  fraction = @fraction()
+  Number.reduced(fraction.numerator.to_integer(), fraction.denominator)
+}
+
 pub spec fn Factor.numerator(self) -> Int { side_of(@primes.list, 1) }
 
 pub spec fn Factor.denominator(self) -> Int { side_of(@primes.list, -1) }
@@ -157,21 +154,9 @@ spec fn side_of(powers: [Power<u32>], sign: Int) -> Int {
   side_of(powers[..powers.size - 1], sign) * big.power(last.base, last.exponent * sign)
 }
 
-// Returns the nearest float, or none if that would be infinite or 0.
-pub fn Fraction.to_float(self) -> F64? {
-  nearest = try @numerator.to_integer().divide_to_float(@denominator.to_integer())
-  if nearest == 0.0 { none } else { nearest }
-}
-
 // A power of ten is written as in `10⁻³`, and any other factor by its primes, as in `2¹³·5³`.
 pub Factor is Shown {
   fn text(self) -> Text {
     if @power_of_ten() is some(n) and n != 0 { "10{superscript(n)}" } else { "{@primes}" }
-  }
-}
-
-pub Fraction is Shown {
-  fn text(self) -> Text {
-    if @denominator.to_u64() == 1 { "{@numerator}" } else { "{@numerator}/{@denominator}" }
   }
 }

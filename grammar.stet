@@ -67,10 +67,11 @@ pub spec fn digit_value(c: Char, is_raised: Bool) -> Int? {
   }
 }
 
-pub spec data Number { value: Int, end: Int }
+// A whole number in a text, and the position after it.
+pub spec data WrittenInt { value: Int, end: Int }
 
 // Reads any digits, as the rest of a number that has come to `so_far`.
-pub spec fn digits_at(text: [u8], at: Int, is_raised: Bool, so_far: Int) -> Number {
+pub spec fn digits_at(text: [u8], at: Int, is_raised: Bool, so_far: Int) -> WrittenInt {
   decreases text.size - at
   claim result.end == at or at < result.end <= text.size
   claim if so_far >= 0 { result.value >= so_far }
@@ -78,19 +79,19 @@ pub spec fn digits_at(text: [u8], at: Int, is_raised: Bool, so_far: Int) -> Numb
   if char_at(text, at) is some(c) and digit_value(c, is_raised) is some(digit) {
     digits_at(text, after_char(text, at), is_raised, so_far * 10 + digit)
   } else {
-    Number { value: so_far, end: at }
+    WrittenInt { value: so_far, end: at }
   }
 }
 
 // Reads an optional sign and then digits, or returns none if there are no digits.
-pub spec fn number_at(text: [u8], at: Int, is_raised: Bool) -> Number? {
+pub spec fn number_at(text: [u8], at: Int, is_raised: Bool) -> WrittenInt? {
   sign = char_at(text, at)
   is_minus = if is_raised { sign == '⁻' } else { sign == '-' or sign == '−' }
   is_plus = if is_raised { sign == '⁺' } else { sign == '+' }
   first = if is_minus or is_plus { after_char(text, at) } else { at }
   digits = digits_at(text, first, is_raised, 0)
   if digits.end == first { return none }
-  Number { value: if is_minus { -digits.value } else { digits.value }, end: digits.end }
+  WrittenInt { value: if is_minus { -digits.value } else { digits.value }, end: digits.end }
 }
 
 // Where a `^` or a `**` ends, or none if neither is here.
@@ -100,7 +101,7 @@ pub spec fn power_sign_end(text: [u8], at: Int) -> Int? {
 }
 
 // The number of an exponent that begins at `at`, whatever comes after its digits.
-pub spec fn exponent_number(text: [u8], at: Int) -> Number? {
+pub spec fn exponent_number(text: [u8], at: Int) -> WrittenInt? {
   if is_at(text, at, :raised) { return number_at(text, at, true) }
   start = try power_sign_end(text, at)
   number_at(text, if is_at(text, start, :open) { after_char(text, start) } else { start }, false)
@@ -109,17 +110,17 @@ pub spec fn exponent_number(text: [u8], at: Int) -> Number? {
 //     exponent = raised number | ( "^" | "**" ) ( number | "(" number ")" )
 //
 // An exponent that isn't written is 1. One that's begun and isn't finished is none.
-pub spec fn exponent_at(text: [u8], at: Int) -> Number? {
+pub spec fn exponent_at(text: [u8], at: Int) -> WrittenInt? {
   opaque
 
   claim if result is some(exponent) { exponent.end == at or at < exponent.end <= text.size }
 
   if is_at(text, at, :raised) { return exponent_number(text, at) }
-  start = power_sign_end(text, at) else return Number { value: 1, end: at }
+  start = power_sign_end(text, at) else return WrittenInt { value: 1, end: at }
   number = try exponent_number(text, at)
   if not is_at(text, start, :open) { return number }
   if not is_at(text, number.end, :close) { return none }
-  Number { value: number.value, end: after_char(text, number.end) }
+  WrittenInt { value: number.value, end: after_char(text, number.end) }
 }
 
 // Where the ASCII digits that end at `end` begin.

@@ -1,8 +1,25 @@
-// The exact numbers that definitions, conversions and values are made of.
+// Exact fractions, and the limit on their size.
+//
+// A Number is what definitions, conversions and values are made of. A Fraction is just a factor
+// that's been multiplied out. They're two types because a Fraction has no sign, and callers can
+// build one from any two numbers, while arithmetic needs a Number's denominator never to be 0.
 
 import big { Integer, Nat }
-import ./factor { Factor, TooLarge, default_max_bits }
 import ./ratio { Ratio }
+
+// A few characters, such as `km⁹⁹⁹⁹⁹⁹⁹⁹⁹⁹` or `1e999999999`, can stand for a number that would fill
+// the memory. This is the limit on every Number, and on a Fraction unless the caller gives another.
+internal const default_max_bits = 65_536
+
+// A numerator or a denominator is too long. Only `Factor.fraction` passes this on to a caller.
+pub data TooLarge { max_bits: Size }
+
+TooLarge is Shown {
+  fn text(self) -> Text { "the factor needs more than max_bits, which is {@max_bits}" }
+}
+
+// A factor in lowest terms.
+pub data Fraction { numerator: Nat, denominator: Nat }
 
 // A fraction in lowest terms, which may be 0 or negative. Equal numbers are `==`.
 pub type Number { pub readonly numerator: Integer, pub readonly denominator: Nat }
@@ -29,15 +46,6 @@ internal fn Number.reduced(numerator: Integer, denominator: Nat) -> Number {
     numerator: Integer.from_sign_and_magnitude(numerator.negative, top),
     denominator: bottom,
   }
-}
-
-internal fn Number.of_factor(factor: Factor) -> Number fails TooLarge {
-  claim if succeeds {
-    result.value().is_positive() and result.value().equals(factor.value())
-  }
-
-  fraction = factor.fraction()
-  Number.reduced(fraction.numerator.to_integer(), fraction.denominator)
 }
 
 // Divides both numbers by their greatest common divisor, which it returns last.
@@ -143,7 +151,7 @@ fn raise(base: Nat, exponent: Int) -> Nat fails TooLarge {
   base.pow(exponent.abs())
 }
 
-// Fails if the number is longer than a factor's fraction may be by default.
+// Fails if the number has a side of over `default_max_bits` bits.
 internal fn Number.bounded(take self) -> Number fails TooLarge {
   claim if succeeds { result == self }
 
@@ -155,11 +163,28 @@ internal fn Number.bounded(take self) -> Number fails TooLarge {
 }
 
 // Returns the nearest float, which may be 0, or none if that would be infinite.
-pub fn Number.to_float(self) -> F64? { @numerator.divide_to_float(@denominator.to_integer()) }
+pub fn Number.to_float(self) -> F64? { nearest_float(@numerator, @denominator) }
 
-// It's written as in `-160/9` or `15`.
+// Returns the nearest float, or none if that would be infinite or 0. For a Number, 0 is only a
+// value that's been rounded. But a factor is multiplied by, and one of 0 would erase every value.
+pub fn Fraction.to_float(self) -> F64? {
+  nearest = try nearest_float(@numerator.to_integer(), @denominator)
+  if nearest == 0.0 { none } else { nearest }
+}
+
+fn nearest_float(numerator: Integer, denominator: Nat) -> F64? {
+  numerator.divide_to_float(denominator.to_integer())
+}
+
 pub Number is Shown {
-  fn text(self) -> Text {
-    if @denominator.to_u64() == 1 { "{@numerator}" } else { "{@numerator}/{@denominator}" }
-  }
+  fn text(self) -> Text { fraction_text(@numerator, @denominator) }
+}
+
+pub Fraction is Shown {
+  fn text(self) -> Text { fraction_text(@numerator, @denominator) }
+}
+
+// Writes a fraction as in `-160/9` or `15`.
+fn fraction_text<Numerator: Shown>(numerator: Numerator, denominator: Nat) -> Text {
+  if denominator.to_u64() == 1 { "{numerator}" } else { "{numerator}/{denominator}" }
 }

@@ -1,8 +1,7 @@
 // Reads the text of a number, such as `2.54`, `1.6e-19` or `-5/9`.
 
 import big { Integer, Nat }
-import ./factor { default_max_bits }
-import ./number { Number }
+import ./number { Number, default_max_bits }
 
 pub type NumberError = malformed | division_by_zero | too_large
 

@@ -28,7 +28,7 @@ pub type Collision = tables.Collision
 pub type Powers<Base> = powers.Powers<Base>
 pub type Power<Base> = powers.Power<Base>
 pub type Factor = factor.Factor
-pub type Fraction = factor.Fraction
+pub type Fraction = number.Fraction
 pub type Number = number.Number
 pub type Definition = definitions.Definition
 pub type Converter = converter.Converter
@@ -39,7 +39,7 @@ pub type SymbolError = reading.SymbolError
 pub type ParseError = problem.ParseError
 pub type Problem = problem.Problem
 pub type DivisionReadings = problem.DivisionReadings
-pub type TooLarge = factor.TooLarge
+pub type TooLarge = number.TooLarge
 pub type NumberError = numeral.NumberError
 pub type DefinitionError = definitions.DefinitionError
 pub type DefinitionProblem = definitions.DefinitionProblem
