@@ -4,14 +4,13 @@ part proofs/converter
 
 import ./definitions { Definition, DefinitionError, Definitions }
 import ./factor { Factor, factors_divide }
-import ./label { is_one_symbol, read_label }
 import ./number { Number, TooLarge }
 import ./numeral { NumberError, parse_number }
+import ./parser { is_one_symbol, parse, read_label }
 import ./powers { Overflow, Powers }
 import ./problem { ParseError }
 import ./ratio { Ratio, equals_is_transitive, plus_keeps_equals, same_quotient, times_keeps_equals }
 import ./tables { Table }
-import ./unitsym { parse }
 
 pub type ConversionError =
   | bad_from(ParseError)
@@ -80,8 +79,8 @@ pub fn Converter.conversion(self, from: Str, to: Str) -> Conversion fails Conver
   {
     // These two convert between the labels' whole units, without their prefixes.
     ratio = @definitions.ratio(top, bottom)
-    carried = @definitions.full_offset(source.lone_unit).times(ratio)
-    shift = carried.minus(@definitions.full_offset(target.lone_unit))
+    carried = @definitions.full_offset(source.lone_unit()).times(ratio)
+    shift = carried.minus(@definitions.full_offset(target.lone_unit()))
 
     prefixes = prefix_ratio(source.product.factor, target.product.factor)
     scale = prefixes.times(ratio).bounded()
@@ -98,8 +97,8 @@ pub fn Converter.conversion(self, from: Str, to: Str) -> Conversion fails Conver
     )
 
     // With no lone unit on either side, there's nothing to shift by.
-    prove if source.lone_unit is none { carried.is_zero() }
-    prove if source.lone_unit is none and target.lone_unit is none { shift.is_zero() }
+    prove if source.lone_unit() is none { carried.is_zero() }
+    prove if source.lone_unit() is none and target.lone_unit() is none { shift.is_zero() }
     prove if shift.is_zero() { offset.is_zero() }
     Conversion { scale, offset }
   } catch _ {
@@ -195,7 +194,7 @@ internal spec fn Converter.gauge(self, label: Str) -> Gauge {
       and @definitions.expand(found.product.units) returns expansion {
     return Gauge {
       prefixes: found.product.factor.value(),
-      offset: @definitions.full_offset(found.lone_unit).value(),
+      offset: @definitions.full_offset(found.lone_unit()).value(),
       size: @definitions.size_of(expansion.uses),
     }
   }

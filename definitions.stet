@@ -3,9 +3,9 @@
 part proofs/definitions
 
 import graph { Graph }
-import ./label { Label, read_label }
 import ./number { Number, TooLarge }
 import ./numeral { NumberError, parse_number }
+import ./parser { read_label }
 import ./powers { Overflow, Power, Powers }
 import ./problem { ParseError }
 import ./ratio { Ratio, quotient_grows, same_quotient }
@@ -109,10 +109,16 @@ fn read_definition(table: Table, definition: Definition) -> Defined fails Defini
 
   number = parse_number(definition.number) catch e { fail :bad_number(e) }
   if not number.is_positive() { fail :not_positive }
-  Label { product, lone_unit } = read_label(table, definition.text) catch e { fail :bad_text(e) }
+  label = read_label(table, definition.text) catch e { fail :bad_text(e) }
   offset = parse_number(definition.offset) catch e { fail :bad_offset(e) }
-  size = number.times(product.factor.to_number()).bounded() catch _ { fail :too_large }
-  Defined { unit: definition.unit, size, units: product.units, lone_unit, offset }
+  size = number.times(label.product.factor.to_number()).bounded() catch _ { fail :too_large }
+  Defined {
+    unit: definition.unit,
+    size,
+    units: label.product.units,
+    lone_unit: label.lone_unit(),
+    offset,
+  }
 }
 
 // Lists the definitions' places, with each after those of the units in its product.
