@@ -2,7 +2,7 @@
 
 part proofs/converter
 
-import ./definitions { Definition, DefinitionError, Definitions }
+import ./definitions { Definition, DefinitionError }
 import ./factor { Factor, factors_divide }
 import ./number { Number, TooLarge }
 import ./numeral { NumberError, parse_number }
@@ -11,6 +11,7 @@ import ./powers { Overflow, Powers }
 import ./problem { ParseError }
 import ./ratio { Ratio, equals_is_transitive, plus_keeps_equals, same_quotient, times_keeps_equals }
 import ./tables { Table }
+import ./unit_system { UnitSystem }
 
 pub type ConversionError =
   | bad_from(ParseError)
@@ -30,18 +31,18 @@ ConversionError is Shown {
 }
 
 // A table, and definitions of its units that have been checked.
-pub type Converter { table: Table, definitions: Definitions }
+pub type Converter { table: Table, system: UnitSystem }
 
 // The definitions may come in any order. A unit that has none is a base unit.
 pub fn Converter.new(take table: Table, definitions: [Definition]) -> Converter
     fails DefinitionError {
   claim if succeeds {
-    identical(result.table, table) and result.definitions.follows(table, definitions)
+    identical(result.table, table) and result.system.follows(table, definitions)
   }
 
   claim terminates
 
-  Converter { definitions: Definitions.new(table, definitions), table }
+  Converter { system: UnitSystem.new(table, definitions), table }
 }
 
 // Works out how to convert values under the label `from` into values under the label `to`.
@@ -70,17 +71,17 @@ pub fn Converter.conversion(self, from: Str, to: Str) -> Conversion fails Conver
 
   source = read_label(@table, from) catch e { fail :bad_from(e) }
   target = read_label(@table, to) catch e { fail :bad_to(e) }
-  top = @definitions.expand(source.product.units) catch _ { fail :too_large }
-  bottom = @definitions.expand(target.product.units) catch _ { fail :too_large }
+  top = @system.expand(source.product.units) catch _ { fail :too_large }
+  bottom = @system.expand(target.product.units) catch _ { fail :too_large }
   if top.base_units != bottom.base_units {
     fail :different_base_units(top.base_units, bottom.base_units)
   }
 
   {
     // These two convert between the labels' whole units, without their prefixes.
-    ratio = @definitions.ratio(top, bottom)
-    carried = @definitions.full_offset(source.lone_unit()).times(ratio)
-    shift = carried.minus(@definitions.full_offset(target.lone_unit()))
+    ratio = @system.size_ratio(top, bottom)
+    carried = @system.full_offset(source.lone_unit()).times(ratio)
+    shift = carried.minus(@system.full_offset(target.lone_unit()))
 
     prefixes = prefix_ratio(source.product.factor, target.product.factor)
     scale = prefixes.times(ratio).bounded()
@@ -162,14 +163,14 @@ pub fn Conversion.apply(self, cell: Str) -> Number fails NumberError {
 // Whether the label can be read, and comes to these powers of base units.
 pub spec fn Converter.has_base_units(self, label: Str, base_units: Powers<Text>) -> Bool {
   parse(@table, label) returns product and every base: Text {
-    base_units.exponent_of(base) == @definitions.base_exponent(product.units, base)
+    base_units.exponent_of(base) == @system.base_exponent(product.units, base)
   }
 }
 
 // Whether both labels can be read, and come to the same powers of base units.
 pub spec fn Converter.have_same_base_units(self, one: Str, other: Str) -> Bool {
   parse(@table, one) returns first and parse(@table, other) returns second and every base: Text {
-    @definitions.base_exponent(first.units, base) == @definitions.base_exponent(second.units, base)
+    @system.base_exponent(first.units, base) == @system.base_exponent(second.units, base)
   }
 }
 
@@ -191,11 +192,11 @@ internal spec fn Converter.gauge(self, label: Str) -> Gauge {
   claim result.is_valid()
 
   if read_label(@table, label) returns found
-      and @definitions.expand(found.product.units) returns expansion {
+      and @system.expand(found.product.units) returns expansion {
     return Gauge {
       prefixes: found.product.factor.value(),
-      offset: @definitions.full_offset(found.lone_unit()).value(),
-      size: @definitions.size_of(expansion.uses),
+      offset: @system.full_offset(found.lone_unit()).value(),
+      size: @system.size_of(expansion.uses),
     }
   }
 

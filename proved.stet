@@ -13,7 +13,7 @@ import ./grammar {
 }
 import ./numeral { parse_number }
 import ./powers { Powers }
-import ./primes { is_prime, multiplicity }
+import ./primes { multiplicity }
 import ./tables { parts_under }
 import ./unitsym { Converter, Number, Prefix, Product, Reading, Table, Unit, parse, terms }
 
