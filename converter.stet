@@ -6,7 +6,7 @@ import ./definitions { Definition, DefinitionError }
 import ./factor { Factor, factors_divide }
 import ./number { Number, TooLarge }
 import ./numeral { NumberError, parse_number }
-import ./parser { is_one_symbol, parse, read_label }
+import ./parser { Label, is_one_symbol, parse, read_label }
 import ./powers { Overflow, Powers }
 import ./problem { ParseError }
 import ./ratio { Ratio, equals_is_transitive, plus_keeps_equals, same_quotient, times_keeps_equals }
@@ -71,50 +71,83 @@ pub fn Converter.conversion(self, from: Str, to: Str) -> Conversion fails Conver
 
   source = read_label(@table, from) catch e { fail :bad_from(e) }
   target = read_label(@table, to) catch e { fail :bad_to(e) }
-  top = @system.expand(source.product.units) catch _ { fail :too_large }
-  bottom = @system.expand(target.product.units) catch _ { fail :too_large }
-  if top.base_units != bottom.base_units {
-    fail :different_base_units(top.base_units, bottom.base_units)
-  }
-
-  {
-    // These two convert between the labels' whole units, without their prefixes.
-    ratio = @system.size_ratio(top, bottom)
-    carried = @system.full_offset(source.lone_unit()).times(ratio)
-    shift = carried.minus(@system.full_offset(target.lone_unit()))
-
-    prefixes = prefix_ratio(source.product.factor, target.product.factor)
-    scale = prefixes.times(ratio).bounded()
-    proof scale_is_right(@gauge(from), @gauge(to), prefixes.value(), ratio.value(), scale.value())
-
-    offset = in_prefixed_units(shift, target.product.factor)
-    proof offset_is_right(
-      @gauge(from),
-      @gauge(to),
-      ratio.value(),
-      carried.value(),
-      shift.value(),
-      offset.value(),
-    )
-
-    // With no lone unit on either side, there's nothing to shift by.
-    prove if source.lone_unit() is none { carried.is_zero() }
-    prove if source.lone_unit() is none and target.lone_unit() is none { shift.is_zero() }
-    prove if shift.is_zero() { offset.is_zero() }
-    Conversion { scale, offset }
-  } catch _ {
-    fail :too_large
-  }
+  unit_ratio = @unit_ratio(source.product.units, target.product.units)
+  scale = scale_between(source, target, unit_ratio) catch _ { fail :too_large }
+  offset = @offset_between(source, target, unit_ratio) catch _ { fail :too_large }
+  proof gauges_are_linked(
+    @gauge(from),
+    @gauge(to),
+    unit_ratio.value(),
+    scale.value(),
+    offset.value(),
+  )
+  Conversion { scale, offset }
 }
 
-fn prefix_ratio(top: Factor, bottom: Factor) -> Number fails Overflow | TooLarge {
-  claim if succeeds { result.value().times(bottom.value()).equals(top.value()) }
+// Returns how many of the target's units make one of the source's. Prefixes don't come into it, so
+// from `kh` to `min` it's 60.
+fn Converter.unit_ratio(self, source: Powers<Text>, target: Powers<Text>) -> Number
+    fails ConversionError {
+  from = @system.expand(source) catch _ { fail :too_large }
+  to = @system.expand(target) catch _ { fail :too_large }
+  if from.base_units != to.base_units { fail :different_base_units(from.base_units, to.base_units) }
+  @system.size_ratio(from, to) catch _ { fail :too_large }
+}
 
-  var quotient = copy top
-  quotient.multiply(bottom, -1)
+fn scale_between(source: Label, target: Label, unit_ratio: Number) -> Number
+    fails Overflow | TooLarge {
+  spec from = source.product.factor.value()
+  spec to = target.product.factor.value()
+
+  claim if succeeds {
+    result.value().times(to).equals(from.times(unit_ratio.value()))
+  }
+
+  prefixes = prefix_ratio(source.product.factor, target.product.factor)
+  scale = prefixes.times(unit_ratio).bounded()
+  proof scale_is_right(from, to, prefixes.value(), unit_ratio.value(), scale.value())
+  scale
+}
+
+// Returns the value that the target has where the source has 0.
+fn Converter.offset_between(self, source: Label, target: Label, unit_ratio: Number) -> Number
+    fails TooLarge {
+  spec from = @system.full_offset(source.lone_unit()).value()
+  spec to = @system.full_offset(target.lone_unit()).value()
+  spec prefixes = target.product.factor.value()
+
+  claim if succeeds {
+    result.value().times(prefixes).plus(to).equals(from.times(unit_ratio.value()))
+  }
+
+  claim if succeeds and source.lone_unit() is none and target.lone_unit() is none {
+    result.is_zero()
+  }
+
+  // These say how far each label's zero is above the base units' zero, in the target's units with
+  // no prefix. From `°C` to `°F` they're 491.67 and 459.67, and so the gap is 32.
+  source_zero = @system.full_offset(source.lone_unit()).times(unit_ratio)
+  target_zero = @system.full_offset(target.lone_unit())
+  gap = source_zero.minus(target_zero)
+  offset = in_prefixed_units(gap, target.product.factor)
+  proof offset_is_right(
+    from.times(unit_ratio.value()),
+    source_zero.value(),
+    to,
+    gap.value(),
+    offset.value().times(prefixes),
+  )
+  offset
+}
+
+fn prefix_ratio(source: Factor, target: Factor) -> Number fails Overflow | TooLarge {
+  claim if succeeds { result.value().times(target.value()).equals(source.value()) }
+
+  var quotient = copy source
+  quotient.multiply(target, -1)
   ratio = quotient.to_number()
-  proof factors_divide(quotient, top, bottom)
-  proof same_quotient(ratio.value(), quotient.value(), top.value(), bottom.value())
+  proof factors_divide(quotient, source, target)
+  proof same_quotient(ratio.value(), quotient.value(), source.value(), target.value())
   ratio
 }
 

@@ -18,30 +18,42 @@ internal spec fn Conversion.links(self, from: Gauge, to: Gauge) -> Bool {
     and to.amount(@offset.value()).equals(from.zero())
 }
 
-proof fn scale_is_right(from: Gauge, to: Gauge, prefixes: Ratio, ratio: Ratio, scale: Ratio) {
-  require from.is_valid(), to.is_valid(), prefixes.bottom > 0, ratio.bottom > 0
-  require prefixes.times(to.prefixes).equals(from.prefixes), ratio.times(to.size).equals(from.size)
-  require scale.equals(prefixes.times(ratio))
-  claim scale.times(to.step()).equals(from.step())
+proof fn scale_is_right(from: Ratio, to: Ratio, prefixes: Ratio, unit_ratio: Ratio, scale: Ratio) {
+  require to.is_positive(), prefixes.bottom > 0, unit_ratio.bottom > 0
+  require prefixes.times(to).equals(from), scale.equals(prefixes.times(unit_ratio))
+  claim scale.times(to).equals(from.times(unit_ratio))
 
-  same_quotient(scale, prefixes.times(ratio), from.step(), to.step())
+  same_quotient(scale, prefixes.times(unit_ratio), from.times(unit_ratio), to)
 }
 
 proof fn offset_is_right(
-  from: Gauge,
-  to: Gauge,
-  ratio: Ratio,
-  carried: Ratio,
-  shift: Ratio,
-  offset: Ratio,
+  exact: Ratio,
+  source_zero: Ratio,
+  target_zero: Ratio,
+  gap: Ratio,
+  unprefixed: Ratio,
 ) {
-  require from.is_valid(), to.is_valid(), ratio.bottom > 0, carried.bottom > 0, shift.bottom > 0
-  require ratio.times(to.size).equals(from.size), carried.equals(from.offset.times(ratio))
-  require shift.equals(carried.minus(to.offset)), offset.times(to.prefixes).equals(shift)
-  claim to.amount(offset).equals(from.zero())
+  require source_zero.bottom > 0, target_zero.bottom > 0, gap.bottom > 0
+  require source_zero.equals(exact),
+    gap.equals(source_zero.minus(target_zero)),
+    unprefixed.equals(gap)
+  claim unprefixed.plus(target_zero).equals(exact)
+}
 
-  whole = offset.times(to.prefixes).plus(to.offset)
-  same_quotient(whole, from.offset.times(ratio), from.zero(), to.size)
+// The scale and the offset were worked out in the target's units, and hold in base units too.
+proof fn gauges_are_linked(from: Gauge, to: Gauge, unit_ratio: Ratio, scale: Ratio, offset: Ratio) {
+  spec unprefixed_scale = scale.times(to.prefixes)
+  spec unprefixed_zero = offset.times(to.prefixes).plus(to.offset)
+
+  require from.is_valid(), to.is_valid(), unit_ratio.bottom > 0
+  require unit_ratio.times(to.size).equals(from.size)
+  require unprefixed_scale.equals(from.prefixes.times(unit_ratio))
+  require unprefixed_zero.equals(from.offset.times(unit_ratio))
+
+  claim scale.times(to.step()).equals(from.step()), to.amount(offset).equals(from.zero())
+
+  same_quotient(unprefixed_scale, from.prefixes.times(unit_ratio), from.step(), to.size)
+  same_quotient(unprefixed_zero, from.offset.times(unit_ratio), from.zero(), to.size)
 }
 
 proof fn division_is_undone(quotient: Ratio, number: Ratio, divisor: Ratio, same: Ratio) {
