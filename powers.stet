@@ -54,3 +54,18 @@ pub Powers<Base: Ordered + Equal + Owned + Copy + Shown> is Shown {
     @list.map(power => "{power.base}{superscript(power.exponent)}").join("·")
   }
 }
+
+// A product has only one form.
+internal proof fn powers_are_canonical<Base: Ordered + Equal + Owned + Copy>(
+  a: Powers<Base>,
+  b: Powers<Base>,
+) {
+  require every base: Base { a.exponent_of(base) == b.exponent_of(base) }
+
+  claim a == b
+
+  prove every power in a.list { a.exponent_of(power.base) == power.exponent }
+  prove every power in b.list { b.exponent_of(power.base) == power.exponent }
+
+  same_members_sorted(a.list, b.list, (x, y) => x.base < y.base)
+}

@@ -30,11 +30,11 @@ internal fn prime_factors(number: u32) -> List<u32> {
 
   var primes = List<u32>(), rest = Int(number)
   for divisor in 2..rest.isqrt() + 1 {
-    invariant is_split(number, primes, rest) and has_no_divisor_below(rest, divisor)
+    invariant is_partly_factored(number, primes, rest) and has_no_divisor_below(rest, divisor)
 
     while rest % divisor == 0 {
       decreases rest
-      invariant is_split(number, primes, rest) and has_no_divisor_below(rest, divisor)
+      invariant is_partly_factored(number, primes, rest) and has_no_divisor_below(rest, divisor)
 
       proof take_least_divisor(number, primes, rest, u32(divisor))
       primes.push(u32(divisor))

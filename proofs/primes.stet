@@ -7,7 +7,7 @@ spec fn has_no_divisor_below(number: Int, limit: Int) -> Bool {
 }
 
 // Whether `primes` and `rest` share out all of the number's primes.
-spec fn is_split(number: u32, primes: [u32], rest: Int) -> Bool {
+spec fn is_partly_factored(number: u32, primes: [u32], rest: Int) -> Bool {
   1 <= rest <= number
     and primes.size <= 32
     and rest * (1 << primes.size) <= number
@@ -18,8 +18,8 @@ spec fn is_split(number: u32, primes: [u32], rest: Int) -> Bool {
 
 proof fn take_least_divisor(number: u32, primes: [u32], rest: Int, divisor: u32) {
   require divisor >= 2, rest % divisor == 0
-  require is_split(number, primes, rest), has_no_divisor_below(rest, divisor)
-  claim is_split(number, primes + [divisor], rest / divisor)
+  require is_partly_factored(number, primes, rest), has_no_divisor_below(rest, divisor)
+  claim is_partly_factored(number, primes + [divisor], rest / divisor)
   claim has_no_divisor_below(rest / divisor, divisor)
 
   // A divisor of this one would be a smaller one of `rest`.
