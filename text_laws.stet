@@ -23,7 +23,7 @@ pub proof fn slash_is_never_guessed(table: Table, text: Str, slash: Size, gap: S
 
   claim not (parse(table, text) succeeds)
 
-  letters_are_a_symbol(text, slash + 1, gap)
+  ascii_is_a_symbol(text, slash + 1, gap)
   prove after_spaces(text, gap) == if text[gap] == ' ' { gap + 1 } else { gap }
   if is_well_formed(text) {
     run_stops_at(text, 0, :space, slash)
@@ -41,49 +41,17 @@ pub proof fn degree_is_never_an_exponent(table: Table, text: Str, zero: Size) {
   product_stops_at_zero(text, after_spaces(text, 0), zero)
 }
 
-// A symbol has the same exponent in `s^-12`, `s**-12`, `s^(-12)` and `s**(-12)`, and it's the
-// number that's written. None of them is refused, unless that number leaves 64 bits.
+// A symbol has the same exponent in `s⁻¹²`, `s^-12`, `s**-12`, `s^(-12)`, `s**(-12)` and `s-12`,
+// and it's the number that's written. None of them is refused, unless that number leaves 64 bits.
+// The plain one is left out where the table lists its number as part of a unit.
 pub proof fn spelling_is_ignored(table: Table, text: Str, symbol: Str, sign: Str, digits: Str) {
+  spec exponent = signed_decimal(sign, digits)
+
   require symbol.size > 0, every byte in symbol.bytes { byte.is_letter() }
-  require sign is "" | "+" | "-"
-  require digits.size > 0, every byte in digits.bytes { byte.is_digit() }
-  require is_spelling(text, symbol, sign + digits), table.can_read(symbol)
-
-  spec exponent = if sign == "-" { -decimal(digits) } else { decimal(digits) }
-
-  claim if -(1 << 63) <= exponent < 1 << 63 {
-    terms(table, text) returns found
-      and found.size == 1
-      and found[0].symbol == symbol
-      and found[0].exponent == exponent
-  } else {
-    terms(table, text) fails error and error.problem is :exponent_too_large
-  }
-
-  spelled_exponent(text, symbol, sign, digits)
-  letters_are_a_symbol(text, 0, symbol.size)
-  one_operand(text, symbol.size, exponent)
-}
-
-// `s-12` is read just as `s⁻¹²` is, unless the table has a reading of `s-12` as one symbol. So is
-// `ks-12` as `ks⁻¹²`, unless the table has a reading of that or lists `s-12`.
-pub proof fn plain_is_like_superscript(
-  table: Table,
-  text: Str,
-  symbol: Str,
-  sign: Str,
-  digits: Str,
-) {
-  require symbol.size > 0, every byte in symbol.bytes { byte.is_letter() }
-  require sign is "" | "+" | "-" | "−"
-  require digits.size > 0, every byte in digits.bytes { byte.is_digit() }
-  require table.can_read(symbol)
+  require is_signed_decimal(sign, digits), table.can_read(symbol)
   require text == symbol + raised_sign(sign) + raised(digits)
-    or (text == symbol + sign + digits and not table.knows(text) and every reading: Reading {
-      if table.reads_as(symbol, reading) { not table.lists(reading.unit + sign + digits) }
-    })
-
-  spec exponent = if sign is "-" | "−" { -decimal(digits) } else { decimal(digits) }
+    or has_power_sign(text, symbol, sign + digits)
+    or (text == symbol + sign + digits and not lists_number(table, symbol, sign + digits))
 
   claim if -(1 << 63) <= exponent < 1 << 63 {
     terms(table, text) returns found
@@ -94,12 +62,17 @@ pub proof fn plain_is_like_superscript(
     terms(table, text) fails error and error.problem is :exponent_too_large
   }
 
-  if text == symbol + raised_sign(sign) + raised(digits) {
-    raised_exponent(text, symbol, sign, digits)
-    letters_are_a_symbol(text, 0, symbol.size)
-    one_operand(text, symbol.size, exponent)
-  } else {
+  if text == symbol + sign + digits {
     plain_operand(table, text, symbol, sign, digits)
+  } else {
+    if has_power_sign(text, symbol, sign + digits) {
+      exponent_after_power_sign(text, symbol, sign, digits)
+    } else {
+      raised_exponent(text, symbol, sign, digits)
+    }
+
+    ascii_is_a_symbol(text, 0, symbol.size)
+    one_operand(text, symbol.size, exponent)
   }
 }
 
@@ -121,7 +94,7 @@ pub proof fn listed_unit_stays_whole(table: Table, text: Str) {
 
 // A square kilometer is exactly one million square meters, whatever else the table has.
 pub proof fn square_kilometer(units: [Unit], prefixes: [Prefix], table: Table, text: Str) {
-  require text == "km²" or is_spelling(text, "km", "2")
+  require text == "km²" or has_power_sign(text, "km", "2")
   require Table.new(units, prefixes) returns made and identical(made, table)
   require prefixes.has(Prefix { symbol: "k", exponent: 3 })
   require table.accepts("m", "k"), not table.has_unit("km")
@@ -169,11 +142,19 @@ pub proof fn product_is_canonical(a: Product, b: Product) {
   powers_are_canonical(a.factor.primes, b.factor.primes)
 }
 
-pub spec fn is_spelling(text: [u8], base: [u8], number: [u8]) -> Bool {
-  text == base + "^" + number
-    or text == base + "**" + number
-    or text == base + "^(" + number + ")"
-    or text == base + "**(" + number + ")"
+// Whether the number follows the symbol with a `^` or a `**`, in parentheses or not.
+pub spec fn has_power_sign(text: [u8], symbol: [u8], number: [u8]) -> Bool {
+  text == symbol + "^" + number
+    or text == symbol + "**" + number
+    or text == symbol + "^(" + number + ")"
+    or text == symbol + "**(" + number + ")"
+}
+
+// Whether the table has a reading of `ks-12` as one symbol, or lists `s-12`.
+pub spec fn lists_number(table: Table, stem: [u8], number: [u8]) -> Bool {
+  table.knows(stem + number) or any reading: Reading {
+    table.reads_as(stem, reading) and table.lists(reading.unit + number)
+  }
 }
 
 pub spec fn raised(digits: [u8]) -> [u8] {
@@ -198,6 +179,16 @@ pub spec fn raised_digit(digit: u8) -> [u8] {
     '8' => "⁸"
     else => "⁹"
   }
+}
+
+pub spec fn is_signed_decimal(sign: [u8], digits: [u8]) -> Bool {
+  (sign == "" or sign == "+" or sign == "-" or sign == "−")
+    and digits.size > 0
+    and every byte in digits { byte.is_digit() }
+}
+
+pub spec fn signed_decimal(sign: [u8], digits: [u8]) -> Int {
+  if sign == "-" or sign == "−" { -decimal(digits) } else { decimal(digits) }
 }
 
 pub spec fn decimal(digits: [u8]) -> Int {

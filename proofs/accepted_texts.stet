@@ -2,15 +2,6 @@
 
 part of text_laws
 
-proof fn letters_are_a_symbol(text: [u8], start: Int, end: Int) {
-  require 0 <= start <= end < text.size
-  require every i in start..end { text[i].is_letter() }, not is_at(text, end, :symbol)
-  decreases end - start
-  claim after_all(text, start, :symbol) == end
-
-  if start < end { letters_are_a_symbol(text, start + 1, end) }
-}
-
 proof fn ascii_is_a_symbol(text: [u8], start: Int, end: Int) {
   require 0 <= start <= end <= text.size
   require every i in start..end {
@@ -35,29 +26,27 @@ proof fn digits_are_decimal(text: [u8], start: Int, end: Int) {
 proof fn number_is_decimal(text: [u8], at: Int, sign: [u8], digits: [u8]) {
   spec end = at + sign.size + digits.size
 
-  require sign == "" or sign == "+" or sign == "-" or sign == "−"
-  require digits.size > 0, every byte in digits { byte.is_digit() }
+  require is_signed_decimal(sign, digits)
   require 0 <= at, end <= text.size, text[at..end] == sign + digits
   require end == text.size or text[end] == ')'
 
   claim number_at(text, at, false) is some(number)
     and number.end == end
-    and number.value == if sign == "-" or sign == "−" { -decimal(digits) } else { decimal(digits) }
+    and number.value == signed_decimal(sign, digits)
   claim not is_at(text, at, :open)
 
   digits_are_decimal(text, at + sign.size, end)
 }
 
-proof fn spelled_exponent(text: [u8], base: [u8], sign: [u8], digits: [u8]) {
-  require sign == "" or sign == "+" or sign == "-"
-  require digits.size > 0, every byte in digits { byte.is_digit() }
-  require is_spelling(text, base, sign + digits)
-  claim exponent_at(text, base.size) is some(exponent)
+proof fn exponent_after_power_sign(text: [u8], symbol: [u8], sign: [u8], digits: [u8]) {
+  require is_signed_decimal(sign, digits)
+  require has_power_sign(text, symbol, sign + digits)
+  claim exponent_at(text, symbol.size) is some(exponent)
     and exponent.end == text.size
-    and exponent.value == if sign == "-" { -decimal(digits) } else { decimal(digits) }
+    and exponent.value == signed_decimal(sign, digits)
 
-  start = base.size + if text[base.size] == '^' { 1 } else { 2 }
-  prove power_sign_end(text, base.size) == start
+  start = symbol.size + if text[symbol.size] == '^' { 1 } else { 2 }
+  prove power_sign_end(text, symbol.size) == start
   number_is_decimal(text, if text[start] == '(' { start + 1 } else { start }, sign, digits)
 }
 
@@ -89,35 +78,32 @@ proof fn raised_is_decimal(text: [u8], start: Int, digits: [u8]) {
   }
 }
 
-proof fn raised_exponent(text: [u8], base: [u8], sign: [u8], digits: [u8]) {
-  require sign == "" or sign == "+" or sign == "-" or sign == "−"
-  require digits.size > 0, every byte in digits { byte.is_digit() }
-  require text == base + raised_sign(sign) + raised(digits)
-  claim is_at(text, base.size, :raised)
-  claim exponent_at(text, base.size) is some(exponent)
+proof fn raised_exponent(text: [u8], symbol: [u8], sign: [u8], digits: [u8]) {
+  require is_signed_decimal(sign, digits)
+  require text == symbol + raised_sign(sign) + raised(digits)
+  claim is_at(text, symbol.size, :raised)
+  claim exponent_at(text, symbol.size) is some(exponent)
     and exponent.end == text.size
-    and exponent.value
-      == if sign == "-" or sign == "−" { -decimal(digits) } else { decimal(digits) }
+    and exponent.value == signed_decimal(sign, digits)
 
-  raised_is_decimal(text, base.size + raised_sign(sign).size, digits)
+  raised_is_decimal(text, symbol.size + raised_sign(sign).size, digits)
 }
 
 // A text that's one symbol and its plain exponent has one part.
-proof fn plain_operand(table: Table, text: [u8], base: [u8], sign: [u8], digits: [u8]) {
-  spec exponent = if sign == "-" or sign == "−" { -decimal(digits) } else { decimal(digits) }
+proof fn plain_operand(table: Table, text: [u8], stem: [u8], sign: [u8], digits: [u8]) {
+  spec exponent = signed_decimal(sign, digits)
 
-  require base.size > 0, every byte in base { byte.is_letter() }
-  require sign == "" or sign == "+" or sign == "-" or sign == "−"
-  require digits.size > 0, every byte in digits { byte.is_digit() }
-  require text == base + sign + digits,
-    table.takes_exponent(base, sign + digits),
+  require stem.size > 0, every byte in stem { byte.is_letter() }
+  require is_signed_decimal(sign, digits)
+  require text == stem + sign + digits,
+    table.takes_exponent(stem, sign + digits),
     not table.knows(text)
 
   claim is_well_formed(text) and not has_unclear_slash(text)
   claim parts_under(table, text) == [
     Part {
       start: 0,
-      symbol: base,
+      symbol: stem,
       has_exponent: true,
       written: exponent,
       own: exponent,
@@ -126,12 +112,12 @@ proof fn plain_operand(table: Table, text: [u8], base: [u8], sign: [u8], digits:
     },
   ]
 
-  ascii_is_a_symbol(text, 0, base.size)
-  ascii_is_a_symbol(text, base.size + sign.size, text.size)
+  ascii_is_a_symbol(text, 0, stem.size)
+  ascii_is_a_symbol(text, stem.size + sign.size, text.size)
   prove after_all(text, 0, :symbol) == text.size
   one_operand(text, text.size, 1)
-  prove stem_of(text) == base
-  number_is_decimal(text[base.size..], 0, sign, digits)
+  prove stem_of(text) == stem
+  number_is_decimal(text[stem.size..], 0, sign, digits)
 }
 
 // A text that's one symbol and its exponent has one part.
@@ -161,7 +147,7 @@ proof fn primes_of_ten() {
 }
 
 proof fn terms_of_square_kilometer(table: Table, text: Str) {
-  require text == "km²" or is_spelling(text, "km", "2")
+  require text == "km²" or has_power_sign(text, "km", "2")
   require table.accepts("m", "k"),
     not table.has_unit("km"),
     not table.has_unit(""),
@@ -171,7 +157,7 @@ proof fn terms_of_square_kilometer(table: Table, text: Str) {
     and found[0].reading == Reading { prefix: "k", unit: "m" }
     and found[0].exponent == 2
 
-  if text != "km²" { spelled_exponent(text, "km", "", "2") }
+  if text != "km²" { exponent_after_power_sign(text, "km", "", "2") }
   prove exponent_at(text, 2) is some(exponent) and exponent.value == 2 and exponent.end == text.size
   one_operand(text, 2, 2)
   prove table.reads_as("km", Reading { prefix: "k", unit: "m" })
