@@ -62,14 +62,14 @@ internal fn read_plain_exponents(
 
   spec before = operands
   for index in 0..operands.size {
-    invariant every i in 0..index { has_exponent_read(table, before[i], operands[i]) }
+    invariant every i in 0..index { is_exponent_moved(table, before[i], operands[i]) }
 
     proof huge_is_in_part(table, text, index, operands[index])
     read_plain_exponent(table, edit operands[index])
   }
 
   prove every index, operand in operands { is_part(parts_under(table, text), index, operand) } by {
-    read_is_part(table, parts_of(text), index, before[index], operand)
+    moved_is_part(table, parts_of(text), index, before[index], operand)
   }
 
   operands
@@ -80,7 +80,7 @@ fn read_plain_exponent(table: Table, edit operand: Operand) fails ParseError {
     Size.of(operand.start + symbol.size) is not none
   }
 
-  claim if succeeds { has_exponent_read(table, old operand, operand) }
+  claim if succeeds { is_exponent_moved(table, old operand, operand) }
   claim if fails error {
     error.problem is :exponent_too_large and has_huge_exponent(table, old operand, error.at)
   }

@@ -26,7 +26,7 @@ proof fn number_follows_stem(symbol: [u8]) {
 }
 
 // Whether `after` is `before` with its plain exponent, if it has one, moved out of its symbol.
-spec fn has_exponent_read(table: Table, before: Operand, after: Operand) -> Bool {
+spec fn is_exponent_moved(table: Table, before: Operand, after: Operand) -> Bool {
   if before.exponent is none
       and before.symbol is some(symbol)
       and table.plain_stem_of(symbol) is some(stem) {
@@ -62,8 +62,8 @@ proof fn huge_is_in_part(table: Table, text: [u8], index: Size, operand: Operand
   if operand.symbol is some(symbol) { number_follows_stem(symbol) }
 }
 
-proof fn read_is_part(table: Table, parts: [Part], index: Size, before: Operand, after: Operand) {
-  require is_part(parts, index, before), has_exponent_read(table, before, after)
+proof fn moved_is_part(table: Table, parts: [Part], index: Size, before: Operand, after: Operand) {
+  require is_part(parts, index, before), is_exponent_moved(table, before, after)
   require if before.group is some(open) { open < parts.size and parts[open].symbol is none }
   claim is_part(parts.map(part => with_plain_exponent(table, part)), index, after)
 }
