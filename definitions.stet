@@ -59,6 +59,7 @@ internal fn check_definitions(table: Table, given: [Definition]) -> List<Derived
   claim terminates
 
   var unsorted = List<DerivedUnit>(), places = Map<Text, Size>()
+  unsorted.reserve(given.size)
   for index, definition in given {
     invariant unsorted.size == index and are_places(unsorted, places)
 

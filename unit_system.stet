@@ -26,8 +26,9 @@ internal fn UnitSystem.new(table: Table, given: [Definition]) -> UnitSystem fail
   claim if succeeds { result.follows(table, given) }
   claim terminates
 
-  var system = UnitSystem { derived_units: [], ranks: Map(), full_offsets: Map() }
   checked = check_definitions(table, given)
+  var system = UnitSystem { derived_units: [], ranks: Map(), full_offsets: Map() }
+  system.derived_units.reserve(checked.size)
   spec all = checked
   for rank, derived in take checked {
     invariant system.derived_units == all[..rank]
