@@ -68,9 +68,11 @@ pub proof fn third_label_changes_nothing(
   claim indirectly.value().equals(directly.value())
 
   if parse_number(cell) returns original and parse_number(halfway) returns converted {
-    // Each of the three conversions keeps the amount of base units, and that settles the value.
+    // Both legs by way of the third label keep the amount of base units.
     amount_is_kept(converter, from, via, cell, converted)
     amount_is_kept(converter, via, to, halfway, indirectly)
+
+    // Going directly keeps it too, and one amount is only one value under `to`.
     amount_is_kept(converter, from, to, cell, directly)
     start = converter.gauge(from)
     end = converter.gauge(to)

@@ -114,7 +114,6 @@ proof fn plain_operand(table: Table, text: [u8], stem: [u8], sign: [u8], digits:
 
   ascii_is_a_symbol(text, 0, stem.size)
   ascii_is_a_symbol(text, stem.size + sign.size, text.size)
-  prove after_all(text, 0, :symbol) == text.size
   one_operand(text, text.size, 1)
   prove stem_of(text) == stem
   number_is_decimal(text[stem.size..], 0, sign, digits)

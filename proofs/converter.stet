@@ -22,8 +22,6 @@ proof fn scale_is_right(from: Ratio, to: Ratio, prefixes: Ratio, unit_ratio: Rat
   require to.is_positive(), prefixes.bottom > 0, unit_ratio.bottom > 0
   require prefixes.times(to).equals(from), scale.equals(prefixes.times(unit_ratio))
   claim scale.times(to).equals(from.times(unit_ratio))
-
-  same_quotient(scale, prefixes.times(unit_ratio), from.times(unit_ratio), to)
 }
 
 proof fn offset_is_right(
